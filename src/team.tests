@@ -1,0 +1,94 @@
+import ./layout { Seed }
+
+// The team starts on rows 11 and 12, with its lead pair in column 19.
+fn new_team() -> Team { Team.new(Point { x: 104, y: 384 }) }
+
+fn meadow() -> Field { Field(_ => :sod) }
+
+fn Team.lead(self) -> Pose { @pairs[0].pose }
+
+fn Team.walk(edit self, land: Field, steps: Int) {
+  for _ in 0..steps { expect @step(land) is :walked }
+}
+
+test "left alone, the team walks straight with the plow 13 columns behind the lead" {
+  var team = new_team()
+  team.walk(meadow(), 10)
+  expect team.lead() == Pose { at: Point { x: 472, y: 384 }, heading: 0 }
+  expect team.lead().at.minus(team.plow) == Point { x: 13 * 16, y: 0 }
+}
+
+test "two calls bring the team back two rows over, and more calls add nothing" {
+  var team = new_team()
+  (side, calls, land) = (each(Side.all), each(2, 3, 9), meadow())
+  team.walk(land, 20)
+  for _ in 0..calls { team.call_turn(side) }
+  team.walk(land, 36)
+  expect team.lead().heading == side.sign * about_turn
+  expect team.lead().at.y == 384 + side.sign * 64 and team.plow.y == team.lead().at.y
+}
+
+test "the plow cuts the corner that the oxen walk round" {
+  var team = new_team(), farthest = 0
+  land = meadow()
+  team.walk(land, 20)
+  start = team.lead().at
+  team.call_turn(:right)
+  team.call_turn(:right)
+  for _ in 0..25 {
+    team.walk(land, 1)
+    farthest = max(farthest, team.plow.x)
+  }
+
+  expect start.x - 48 < farthest < start.x
+}
+
+test "the opposite call, two steps into a turn, sidesteps by one row" {
+  var team = new_team()
+  team.call_turn(:right)
+  team.walk(meadow(), 2)
+  team.call_turn(:left)
+  team.walk(meadow(), 5)
+  expect team.lead().heading == 0 and team.lead().at.y == 384 + 32
+}
+
+test "the team balks at a hedge, and shuffles round when it's called" {
+  land = Field(cell => if cell.column > 25 { :hedge } else { :sod })
+  var team = new_team()
+  team.walk(land, 5)
+  stopped = team
+  expect team.step(land) is :balked and team == stopped
+
+  team.call_turn(:left)
+  for _ in 0..2 { expect team.step(land) is :shuffled }
+  team.walk(land, 4)
+  expect team.lead().heading == -quarter_turn
+}
+
+// A call, and then a walk of some steps.
+data Leg { call: Side?, steps: LegLength }
+type LegLength = Int where 0 <= it <= 40
+
+test "no ox walks into a hedge or a tree, or is ever trapped" (seed: Seed, legs: List<Leg>) {
+  land = layout.crooked_field(seed)
+  var team = new_team()
+  for leg in legs {
+    if leg.call is some(side) { team.call_turn(side) }
+    for _ in 0..leg.steps {
+      _ = team.step(land)
+      for pair in team.pairs {
+        (left, right) = pair.oxen()
+        expect land.is_open(left.cell()) and land.is_open(right.cell())
+      }
+    }
+  }
+
+  // Turning at each balk gets the team five columns away from wherever it ended up.
+  corner = team.lead().at
+  for _ in 0..100 {
+    if team.step(land) is :balked { team.call_turn(:right) }
+    if not team.lead().at.is_within(80, corner) { return }
+  }
+
+  expect false
+}
