@@ -1,0 +1,101 @@
+// One day's plowing: the player's calls, the team's pace and the sun.
+import ./field { Field, Grain }
+import ./geometry { Cell, Point, Side }
+import ./layout { Seed }
+import ./team { Team }
+
+// The game's clock ticks in beats.
+pub const beat = 50ms
+pub const beats_in_day = 4200
+
+const beats_per_step = 3
+const beats_per_shuffle = 10
+const beats_per_snag = 8
+
+// Where the plow lies at dawn, in the northwest corner.
+const gate = Point { x: 88, y: 64 }
+
+pub type Call = turn(Side) | on | whoa
+
+// What the team is doing. The sun waits for the first call.
+pub type Gait = at_gate | walking | snagged | standing | balked
+
+pub type Day {
+  pub readonly field: Field,
+  pub readonly team: Team,
+  pub readonly gait: Gait = :at_gate,
+  pub readonly beats_left: Size = beats_in_day,
+  // How much longer the last step takes.
+  beats_to_next_step: Size = 0,
+}
+  // Nothing puts the sun back, and nothing is plowed once it has set.
+  claim every method { @beats_left <= old @beats_left }
+  claim every method { old @beats_left > 0 or @field == old @field }
+
+pub fn Day.new(seed: Seed) -> Day {
+  Day { field: layout.crooked_field(seed), team: Team.new(gate) }
+}
+
+pub fn Day.is_over(self) -> Bool { @beats_left == 0 }
+
+// Ends the day early.
+pub fn Day.unyoke(edit self) { @beats_left = 0 }
+
+// Every call but whoa also gets a standing team moving.
+pub fn Day.call(edit self, call: Call) {
+  match call {
+    :turn(side) => @team.call_turn(side)
+    :on => {}
+    :whoa => {
+      if @gait is not :at_gate { @gait = :standing }
+      return
+    }
+  }
+
+  if @gait is not :snagged { @gait = :walking }
+}
+
+// Lets one beat pass.
+pub fn Day.tick(edit self) {
+  claim if not (old self).is_over() and old @gait is not :at_gate {
+    @beats_left == old @beats_left - 1
+  }
+
+  if @is_over() or @gait is :at_gate { return }
+  if @beats_to_next_step > 0 { @beats_to_next_step -= 1 }
+  if @beats_to_next_step == 0 and @gait is :walking | :snagged { @step() }
+  @beats_left -= 1
+}
+
+fn Day.step(edit self) {
+  require not @is_over()
+
+  plow_was = @team.plow
+  match @team.step(@field) {
+    :balked => @gait = :balked
+    :shuffled => @beats_to_next_step = beats_per_shuffle
+    :walked => {
+      if @team.plow != plow_was { cut(edit @field, @team.plow, @team.plow.minus(plow_was)) }
+      is_snagged = not @field.is_open(@team.plow.cell())
+      @gait = if is_snagged { :snagged } else { :walking }
+      @beats_to_next_step = if is_snagged { beats_per_snag } else { beats_per_step }
+    }
+  }
+}
+
+// The plow turns a square of ground, which is four columns by two rows.
+fn cut(edit land: Field, plow: Point, motion: Point) {
+  corner = plow.minus(Point { x: 24, y: 16 }).cell()
+  for south in 0..2 {
+    for east in 0..4 {
+      land.plow(Cell { column: corner.column + east, row: corner.row + south }, grain(motion))
+    }
+  }
+}
+
+fn grain(motion: Point) -> Grain {
+  (across, down) = (motion.x.abs(), motion.y.abs())
+  if across > 2 * down { return :level }
+  if down > 2 * across { return :upright }
+  if motion.x.sign() == motion.y.sign() { :falling } else { :rising }
+}

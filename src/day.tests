@@ -1,0 +1,61 @@
+fn Day.wait(edit self, beats: Int) {
+  for _ in 0..beats { @tick() }
+}
+
+test "the sun and the team wait for the first call" {
+  var today = Day.new(1)
+  today.call(:whoa)
+  today.wait(100)
+  expect today == Day.new(1)
+}
+
+test "every field has room for the team to set off, and it plows two rows" (seed: Seed) {
+  var today = Day.new(seed)
+  today.call(:on)
+  today.wait(10 * beats_per_step)
+  expect today.field.score == 2 * 13
+  for row in [1, 2] {
+    expect today.field.at(Cell { column: 10, row }) == :furrow(:level)
+  }
+}
+
+test "whoa stops the team but not the sun, and any other call starts it again" {
+  var today = Day.new(1)
+  today.call(:on)
+  today.wait(9)
+  today.call(:whoa)
+  stood = today.team
+  today.wait(100)
+  expect today.team == stood and today.beats_left == beats_in_day - 109
+
+  today.call(each(Call.on, Call.turn(:right)))
+  today.tick()
+  expect today.team.plow != stood.plow
+}
+
+test "a team that's left alone balks at the hedge until sunset" {
+  var today = Day.new(1)
+  today.call(:on)
+  today.wait(beats_in_day - 1)
+  expect today.gait is :balked and not today.is_over()
+  today.tick()
+  expect today.is_over()
+}
+
+test "a plow that's dragged through a tree snags, and leaves the tree standing" {
+  tree = Cell { column: 10, row: 2 }
+  land = Field(cell => if cell == tree { :tree } else { :sod })
+  var today = Day { field: land, team: Team.new(gate) }
+  today.call(:on)
+  today.wait(4 * beats_per_step + 1)
+  expect today.gait is :snagged
+  today.wait(beats_per_snag - 1)
+  expect today.gait is :snagged
+  today.tick()
+  expect today.gait is :walking and today.field.at(tree) is :tree
+}
+
+test "a furrow runs the way that the plow moved" {
+  expect grain(Point { x: -16, y: 4 }) is :level and grain(Point { x: 1, y: -9 }) is :upright
+  expect grain(Point { x: -8, y: -8 }) is :falling and grain(Point { x: 8, y: -8 }) is :rising
+}
