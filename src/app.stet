@@ -1,7 +1,7 @@
 // The state of the program. This module knows nothing about the screen.
-import ./field { Field }
+import ./day { Day }
 import ./layout { Seed }
 
-pub data App { seed: Seed, field: Field }
+pub data App { seed: Seed, day: Day, is_paused: Bool = false }
 
-pub fn App.new(seed: Seed) -> App { App { seed, field: layout.crooked_field(seed) } }
+pub fn App.new(seed: Seed) -> App { App { seed, day: Day.new(seed) } }

@@ -27,7 +27,7 @@ table furrow_mark(grain: Grain) -> Str {
 
 fn mark(ground: Ground, cell: Cell) -> Str {
   // This scatters leaves and tufts without an obvious pattern.
-  speckle = (cell.column * cell.column * 7 + cell.row * cell.row * 13 + cell.column * cell.row) % 11
+  speckle = (cell.column * 61 + cell.row * 97).pow(2) % 1009 % 11
   match ground {
     :hedge => if speckle < 4 { "%" } else { "#" }
     :tree => "♣"

@@ -1,12 +1,96 @@
 // What the screen shows, and what each key does.
 import extra/term_ui as ui
+import extra/tui { Frame, Key, Style }
 import ./app { App }
+import ./day { Call, Day, beats_in_day }
+import ./figures
 import ./scenery
+import ./field
+
+const width = 80
+const least_height = 24
+
+// The rows above and below the field.
+const margin = 3
+
+const call_keys: [(Key, Char, Call); 4] = [
+  (:left, 'a', :turn(:left)),
+  (:right, 'd', :turn(:right)),
+  (:up, 'w', :on),
+  (:down, 's', :whoa),
+]
 
 // This runs again after every key or timer, so the state changes only inside a handler.
 pub fn show(edit app: App) {
-  ui.label("Field {app.seed}")
-  ui.canvas((edit frame) => frame.put_frame(0, 0, scenery.picture(app.field)))
-  if ui.is_pressed(:char('q'), help: "quit") { ui.quit() }
-  ui.key_help()
+  if ui.is_pressed(:char('q')) { ui.quit() }
+  ui.with_size((columns, rows) => {
+    // The day waits while the player can't see it.
+    if columns < width or rows < least_height {
+      return ui.text("The field needs {width} columns and {least_height} rows. Press q to quit.")
+    }
+
+    height = min(rows, field.rows + margin)
+    ui.row(() => {
+      ui.spacer()
+      ui.column(width: :fixed(width), height: :fixed(height), () => plowing(edit app))
+      ui.spacer()
+    })
+  })
+}
+
+fn plowing(edit app: App) {
+  if ui.is_pressed(:char('p')) { app.is_paused = not app.is_paused }
+  if not app.is_paused {
+    for (key, letter, call) in call_keys {
+      if ui.is_pressed(key) or ui.is_pressed(:char(letter)) { app.day.call(call) }
+    }
+
+    if ui.every("beat", day.beat) { app.day.tick() }
+  }
+
+  top_line(app)
+  ui.canvas(
+    width: :fixed(field.columns),
+    height: :fill,
+    (edit frame) => draw_field(edit frame, app.day),
+  )
+  ui.label(if app.is_paused { "Paused. Press p to go on." } else { news(app.day) })
+  ui.label("←/a left   →/d right   ↑/w on   ↓/s whoa   p pause   q quit", style: Style {
+    dim: true,
+  })
+}
+
+fn top_line(app: App) {
+  land = app.day.field
+  ui.row(() => {
+    ui.label("Field {app.seed}", style: Style { bold: true }, width: :fixed(12))
+    ui.label(sky(app.day), style: Style { color: :yellow }, width: :fixed(field.columns - 11))
+    ui.label("Score {land.score} ({land.percent_plowed()}%)", style: Style { bold: true })
+  })
+}
+
+// The sun crosses the top line from dawn to sunset.
+fn sky(today: Day) -> Text {
+  span = 35
+  ahead = (today.beats_left * span).ceil_div(beats_in_day)
+  "dawn {"·".repeat(span - ahead)}☼{"─".repeat(ahead)} sunset"
+}
+
+// Shows the rows around the lead pair.
+fn draw_field(edit frame: Frame, today: Day) {
+  var whole = scenery.picture(today.field)
+  figures.put_team(edit whole, today.field, today.team)
+  lead_row = today.team.pairs[0].pose.at.cell().row
+  top = max(0, min(lead_row - frame.rows / 2, field.rows - frame.rows))
+  for row, runs in whole.runs() { frame.put_row(0, row - top, runs) }
+}
+
+fn news(today: Day) -> Text {
+  match today.gait {
+    :at_gate => "Call \"on\" to begin. Left and right are the oxen's own, a quarter turn each."
+    :walking => ""
+    :snagged => "The plow snags on roots. Swing early and wide, since it cuts the corners."
+    :standing => "The team stands, but the sun doesn't."
+    :balked => "The lead pair balks, with no room ahead. Call left or right."
+  }
 }

@@ -1,7 +1,84 @@
 // A Session runs the view with no terminal.
+import ./geometry { about_turn }
 
-test "the screen shows the field's number, its hedges and its trees" {
-  var app = App.new(7), session = ui.Session.new((80, 24))
-  text = session.render((edit provider) => with ui.View = edit provider { show(edit app) }).text()
-  expect text.contains("Field 7") and text.contains("##") and text.contains("♣♣♣♣♣")
+data Screen { app: App, session: ui.Session }
+
+fn Screen.new(size: (Int, Int) = (80, 24)) -> Screen {
+  var screen = Screen { app: App.new(7), session: ui.Session.new(size) }
+  _ = screen.text()
+  screen
+}
+
+fn Screen.text(edit self) -> Text {
+  @session.render((edit provider) => with ui.View = edit provider { show(edit @app) }).text()
+}
+
+fn Screen.press(edit self, keys: Str) {
+  @session.send_keys(keys)
+  _ = @text()
+}
+
+fn Screen.wait(edit self, beats: Int) {
+  for _ in 0..beats {
+    @session.advance(day.beat)
+    _ = @text()
+  }
+}
+
+test "the first screen has the field, all eight oxen, the plow and the keys" {
+  var screen = Screen()
+  text = screen.text()
+  expect text.contains("Field 7") and text.contains("##") and text.contains("@")
+  expect text.count("■►") == 8 and text.contains("whoa")
+}
+
+test "arrows and letters make the same calls" {
+  (keys, aim) = each(("a", -3), ("\x1b[D", -3), ("dd", about_turn), ("\x1b[C", 3), ("\x1b[A", 0))
+  var screen = Screen()
+  screen.press(keys)
+  expect screen.app.day.team.aim == aim and screen.app.day.gait is :walking
+  screen.press(each("s", "\x1b[B"))
+  expect screen.text().contains("The team stands")
+}
+
+test "the team plows as time passes, and the score shows it" {
+  var screen = Screen()
+  screen.press("w")
+  screen.wait(30)
+  expect screen.text().contains("Score 26 (1%)") and screen.text().contains("═════")
+}
+
+test "the view follows the team south" {
+  var screen = Screen()
+  screen.press("d")
+  screen.wait(200)
+  expect screen.app.day.team.pairs[0].pose.at.cell().row > 24
+  expect screen.text().count("▼─▼") == 4
+}
+
+test "a pause stops the sun and takes no calls" {
+  var screen = Screen()
+  screen.press("wp")
+  before = screen.app.day
+  screen.press("d")
+  screen.wait(5)
+  expect screen.app.day == before and screen.text().contains("Paused")
+  screen.press("p")
+  screen.wait(5)
+  expect screen.app.day.beats_left == before.beats_left - 5
+}
+
+test "the day waits while the terminal is too small, and q still quits" {
+  var screen = Screen()
+  screen.press("w")
+  screen.session.resize(each((79, 24), (80, 23)))
+  _ = screen.text()  // The real loop draws at a resize, before any more time passes.
+  screen.wait(5)
+  expect screen.text().contains("80 columns") and screen.app.day.beats_left == beats_in_day
+  screen.press("q")
+  expect screen.session.has_quit()
+}
+
+test "a screen of any size can be drawn" (columns: u8, rows: u8) {
+  _ = Screen((Int(columns), Int(rows)))
 }
