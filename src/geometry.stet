@@ -77,3 +77,26 @@ pub fn forward(heading: Heading) -> Point { stride(heading, heading) }
 pub fn sideways(heading: Heading, side: Side) -> Point {
   forward(heading + side.sign * quarter_turn)
 }
+
+pub type Compass = east | south | west | north
+
+// None in the middle of a turn.
+pub fn compass(heading: Heading) -> Compass? {
+  match heading.floor_mod(12) {
+    0 => :east
+    3 => :south
+    6 => :west
+    9 => :north
+    else => none
+  }
+}
+
+// How far one point is beyond another in this direction, wherever it is to the side.
+pub fn Compass.distance(self, from: Point, to: Point) -> Int {
+  match self {
+    :east => to.x - from.x
+    :south => to.y - from.y
+    :west => from.x - to.x
+    :north => from.y - to.y
+  }
+}

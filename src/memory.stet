@@ -1,0 +1,92 @@
+// What a pair of oxen remembers of its turns, and the habits that it draws from them.
+import ./geometry { Compass, Heading, Point, Pose, Side, about_turn, pace, quarter_turn }
+
+// A pair remembers its last `span` turns, and takes up a habit when `needs` of them agree. The
+// pairs at the back are slower to learn, and slower to forget.
+pub table Temper | span: Size | needs: Size {
+  lead           | 8          | 2
+  second         | 10         | 3
+  third          | 12         | 3
+  wheel          | 16         | 4
+}
+
+// `place` is where the turn began, and `sweep` is how far it went, in twelfths of a circle.
+pub data Turn { place: Point, facing: Compass, side: Side, sweep: Int }
+
+pub fn Turn.is_about(self) -> Bool { @sweep >= about_turn }
+
+const tolerance = 4 * pace
+
+// Oxen judge a place by how far along the furrow it is, so turns in different furrows can agree.
+pub fn Turn.agrees_with(self, other: Turn) -> Bool {
+  @facing == other.facing
+    and @side == other.side
+    and -tolerance <= @facing.distance(@place, other.place) <= tolerance
+}
+
+pub type Memory {
+  pub readonly temper: Temper,
+  // The oldest comes first.
+  pub readonly turns: List<Turn> = [],
+  // The turn that the pair is in the middle of.
+  pub readonly making: Turn? = none,
+}
+
+pub fn Memory.new(temper: Temper) -> Memory { Memory { temper } }
+
+// The remembered turns that agree with this one.
+pub fn Memory.evidence(self, turn: Turn) -> Size { @turns.count(other => turn.agrees_with(other)) }
+
+// A habit is the latest of enough turns that agree. The oldest habit comes first.
+pub fn Memory.habits(self) -> List<Turn> {
+  claim every habit in result { @evidence(habit) >= 2 }
+
+  var habits = List<Turn>()
+  for i, turn in @turns {
+    is_latest = not @turns[i + 1..].any(later => turn.agrees_with(later))
+    if is_latest and @evidence(turn) >= @temper.needs { habits.push(turn) }
+  }
+
+  habits
+}
+
+// Whether the pair is in a turn that none of its habits prepared it for.
+pub fn Memory.is_surprised(self) -> Bool {
+  @making is some(turn) and not @habits().any(habit => habit.agrees_with(turn))
+}
+
+// Follows one step of the pair's own. A turn is remembered when it ends, unless it was only a
+// sidestep of less than a quarter.
+pub fn Memory.observe(edit self, from: Pose, to: Heading) {
+  // **No turn is imagined.** A pair remembers only a turn that it was making, and it begins one
+  // only where its heading changes.
+  claim every turn in @turns { (old @turns).has(turn) or old @making == some(turn) }
+  claim if @making is some(turn) {
+    geometry.side_of(to - from.heading) == some(turn.side)
+      and (turn.place == from.at or (old @making is some(begun) and turn.place == begun.place))
+  }
+
+  bend = to - from.heading
+  if edit @making is some(turn) and geometry.side_of(bend) == some(turn.side) {
+    turn.sweep += bend.abs()
+    return
+  }
+
+  if @making.take() is some(ended) and ended.sweep >= quarter_turn {
+    if @turns.size >= @temper.span { _ = @turns.remove(0) }
+    @turns.push(ended)
+  }
+
+  if geometry.side_of(bend) is some(side) and geometry.compass(from.heading) is some(facing) {
+    @making = Turn { place: from.at, facing, side, sweep: bend.abs() }
+  }
+}
+
+// Weakens a habit, by forgetting the oldest turn that it rests on.
+pub fn Memory.doubt(edit self, habit: Turn) {
+  claim every turn in @turns { (old @turns).has(turn) }
+
+  if @turns.find_where(turn => habit.agrees_with(turn)) is some(oldest) {
+    _ = @turns.remove(oldest)
+  }
+}
