@@ -1,0 +1,107 @@
+// When a pair of oxen acts on a habit, and how it warns of that first.
+import ./geometry { Pose, Side, pace }
+import ./memory { Memory, Temper, Turn }
+
+// A pair swings its head this many steps before a habit's place. If it comes on the place with less
+// room than the least, it lets it go by.
+const usual_warning = 9
+const least_warning = 6
+
+// `steps_shown` counts the steps that have been walked with the head swung.
+pub data Warning { habit: Turn, steps_shown: Size, steps_left: Size }
+
+// A pair that was told to keep on is `heeding` for some steps, until the place is behind it.
+pub type Urge = calm | warning(Warning) | heeding(Size)
+
+pub type Mind { pub readonly memory: Memory, pub readonly urge: Urge = :calm }
+  claim if @urge is :warning(warning) {
+    @memory.evidence(warning.habit) >= 2
+      and least_warning <= warning.steps_shown + warning.steps_left <= usual_warning
+  }
+
+pub fn Mind.new(temper: Temper) -> Mind { Mind { memory: Memory(temper) } }
+
+// The side that the pair's heads are swung to.
+pub fn Mind.head(self) -> Side? {
+  if @urge is :warning(warning) { warning.habit.side } else { none }
+}
+
+// **Evidence and warning.** This is what has to be true before a pair turns unasked. Its heads have
+// been swung that way for six steps, and it remembers two turns that way near one place.
+pub spec fn Mind.may_turn(self, side: Side) -> Bool {
+  @head() == some(side)
+    and @urge is :warning(warning)
+    and warning.steps_shown >= 6
+    and @memory.evidence(warning.habit) >= 2
+}
+
+// Returns the habit that the pair acts on now, if its warning has run out.
+pub fn Mind.act(edit self) -> Turn? {
+  claim if result is some(habit) { (old self).may_turn(habit.side) }
+
+  :warning(warning) = @urge else return none
+  if warning.steps_left > 0 { return none }
+  habit = warning.habit
+  @urge = :calm
+  habit
+}
+
+// Follows one step of the pair's own.
+pub fn Mind.observe(edit self, from: Pose, to: Pose) {
+  // A warning is counted from its start, a step at a time, and never changes its side.
+  claim if @urge is :warning(now) {
+    now.steps_shown == 0
+      or (old @urge is :warning(before)
+        and now.habit == before.habit
+        and now.steps_shown <= before.steps_shown + 1)
+  }
+
+  if @urge is :warning(warning) and to.heading == from.heading {
+    if warning.steps_left > 0 {
+      @urge = :warning(Warning {
+        ..warning,
+        steps_shown: warning.steps_shown + 1,
+        steps_left: warning.steps_left - 1,
+      })
+    }
+
+    return
+  }
+
+  @memory.observe(from, to.heading)
+  @urge = if to.heading != from.heading {
+    :calm
+  } else if @urge is :heeding(steps) and steps > 0 {
+    :heeding(steps - 1)
+  } else {
+    look_ahead(@memory, to)
+  }
+}
+
+fn look_ahead(memory: Memory, pose: Pose) -> Urge {
+  claim if result is :warning(warning) {
+    memory.evidence(warning.habit) >= 2
+      and warning.steps_shown == 0
+      and least_warning <= warning.steps_left <= usual_warning
+  }
+
+  for habit in memory.habits() {
+    steps_left = habit.facing.distance(pose.at, habit.place).floor_div(pace)
+    if geometry.compass(pose.heading) == some(habit.facing)
+        and least_warning <= steps_left <= usual_warning {
+      return :warning(Warning { habit, steps_shown: 0, steps_left })
+    }
+  }
+
+  :calm
+}
+
+// A pair that's told "on" gives up the turn that it was warning of, and trusts that habit less.
+pub fn Mind.hear_on(edit self) {
+  claim @head() is none
+
+  :warning(warning) = @urge else return
+  habit = warning.habit
+  @urge = :heeding(warning.steps_left)
+  @memory.doubt(habit)
+}
