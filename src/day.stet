@@ -45,7 +45,7 @@ pub fn Day.unyoke(edit self) { @beats_left = 0 }
 pub fn Day.call(edit self, call: Call) {
   match call {
     :turn(side) => @team.call_turn(side)
-    :on => {}
+    :on => @team.call_on()
     :whoa => {
       if @gait is not :at_gate { @gait = :standing }
       return
@@ -79,6 +79,9 @@ fn Day.step(edit self) {
       is_snagged = not @field.is_open(@team.plow.cell())
       @gait = if is_snagged { :snagged } else { :walking }
       @beats_to_next_step = if is_snagged { beats_per_snag } else { beats_per_step }
+
+      // This is how habits help. Each pair that has to be dragged round a turn slows the team.
+      @beats_to_next_step += @team.pairs.count(pair => pair.mind.memory.is_surprised())
     }
   }
 }

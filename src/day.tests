@@ -59,3 +59,27 @@ test "a furrow runs the way that the plow moved" {
   expect grain(Point { x: -16, y: 4 }) is :level and grain(Point { x: 1, y: -9 }) is :upright
   expect grain(Point { x: -8, y: -8 }) is :falling and grain(Point { x: 8, y: -8 }) is :rising
 }
+
+// The beats that it takes to walk the next twenty steps.
+fn Day.time_to_walk(edit self) -> Int {
+  start = @beats_left
+  for _ in 0..20 {
+    lead = @team.pairs[0].pose
+    while @team.pairs[0].pose == lead { @tick() }
+  }
+
+  start - @beats_left
+}
+
+test "turns get quicker as the pairs come to expect them" {
+  var today = Day { field: Field(_ => :sod), team: Team.new(gate) }, times = List<Int>()
+  today.call(:on)
+  for furrow in 0..10 {
+    (column, side) = if furrow % 2 == 0 { (45, Side.right) } else { (10, Side.left) }
+    while today.team.pairs[0].pose.at.cell().column != column { today.tick() }
+    for _ in 0..2 { today.call(:turn(side)) }
+    times.push(today.time_to_walk())
+  }
+
+  expect times == [84, 84, 84, 84, 78, 78, 66, 66, 60, 60]
+}

@@ -4,6 +4,7 @@
 // cuts every corner.
 import ./field { Field }
 import ./geometry { Cell, Heading, Point, Pose, Side, about_turn, pace, quarter_turn }
+import ./mind { Mind }
 
 pub const pair_count = 4
 
@@ -15,7 +16,13 @@ const track_size = 10
 const chain_length = 80
 const plow_chain_length = 64
 
-pub data Pair { pose: Pose }
+// A pair behind the lead can't turn the team. When it turns unasked, it shoulders out of line until
+// the chain hauls it back. At each stage it's some steps to the side, and turned out or in.
+const tug_stages: [(Int, Int); 7] = [(1, 1), (2, 1), (2, 0), (2, 0), (2, 0), (2, -1), (1, -1)]
+
+pub data Tug { side: Side, stage: Size }
+
+pub data Pair { pose: Pose, mind: Mind, tug: Tug? = none }
 
 // Where the left ox and the right ox stand.
 pub fn Pair.oxen(self) -> (Point, Point) {
@@ -38,10 +45,14 @@ pub type Team {
   pub readonly aim: Heading,
   // The heading that it had when it last walked straight.
   last_straight: Heading,
+  pub readonly is_turning_unasked: Bool = false,
+  pub readonly unasked_turns: Size = 0,
 }
-  // **The chain holds.** Each pair is within a chain's length of the one ahead.
-  claim every i in 1..pair_count {
-    @pairs[i].pose.at.is_within(chain_length, @pairs[i - 1].pose.at)
+  // **The chain holds.** Each pair is within five columns and two and a half rows of the one ahead.
+  claim every i in 1..pair_count { @pairs[i].pose.at.is_within(80, @pairs[i - 1].pose.at) }
+  // A pair faces along the lead pair's track, unless it's tugging.
+  claim every i in 0..pair_count {
+    @pairs[i].pose.heading == @track[i * spacing].heading or (i > 0 and @pairs[i].tug is not none)
   }
   claim every i in 1..track_size { @track[i].at.is_within(pace, @track[i - 1].at) }
 
@@ -52,8 +63,12 @@ pub fn Team.new(plow: Point) -> Team {
     track[i].at.x += plow_chain_length + (track_size - 1 - i) * pace
   }
 
-  var pairs = [Pair { pose: track[0] }; pair_count]
-  for i in 1..pair_count { pairs[i].pose = track[i * spacing] }
+  pairs = [
+    Pair { pose: track[0], mind: Mind(:lead) },
+    Pair { pose: track[spacing], mind: Mind(:second) },
+    Pair { pose: track[2 * spacing], mind: Mind(:third) },
+    Pair { pose: track[3 * spacing], mind: Mind(:wheel) },
+  ]
 
   Team { pairs, plow, track, aim: 0, last_straight: 0 }
 }
@@ -63,6 +78,14 @@ pub fn Team.new(plow: Point) -> Team {
 pub fn Team.call_turn(edit self, side: Side) {
   aim = @aim + side.sign * quarter_turn
   if (aim - @last_straight).abs() <= about_turn { @aim = aim }
+}
+
+// Tells every pair whose heads are swung to keep straight on.
+pub fn Team.call_on(edit self) {
+  claim every pair in @pairs { pair.mind.head() is none }
+  claim @aim == old @aim
+
+  for i in 0..pair_count { @pairs[i].mind.hear_on() }
 }
 
 // Whether a pair can stand here, whichever way it faces.
@@ -78,7 +101,20 @@ fn has_room(land: Field, at: Point) -> Bool {
 pub type Progress = walked | shuffled | balked
 
 pub fn Team.step(edit self, land: Field) -> Progress {
+  // **No turn without cause.** Apart from a call, only a pair that may turn unasked changes the
+  // team's aim or starts a tug. The lead pair only ever turns toward that aim.
+  claim if geometry.side_of(@aim - old @aim) is some(side) { (old @pairs)[0].mind.may_turn(side) }
+  claim every i in 0..pair_count {
+    if (old @pairs)[i].tug is none and @pairs[i].tug is some(tug) {
+      (old @pairs)[i].mind.may_turn(tug.side)
+    }
+  }
+
+  claim @track[0].heading == (old @track)[0].heading + (@aim - (old @track)[0].heading).sign()
+
   lead = @track[0]
+  if @aim == lead.heading { @let_lead_choose() }
+
   heading = lead.heading + (@aim - lead.heading).sign()
   next = Pose { at: lead.at.plus(geometry.stride(lead.heading, heading)), heading }
   is_clear = has_room(land, next.at)
@@ -88,14 +124,65 @@ pub fn Team.step(edit self, land: Field) -> Progress {
   if not is_clear {
     @track[0].heading = heading
     @pairs[0].pose.heading = heading
+    @pairs[0].mind.observe(lead, @track[0])
     return :shuffled
   }
 
+  track_was = @track
   for i in reverse 1..track_size { @track[i] = @track[i - 1] }
   @track[0] = next
-  for i in 0..pair_count { @pairs[i].pose = @track[i * spacing] }
+  @pairs[0].pose = next
+  @pairs[0].mind.observe(lead, next)
+  for i in 1..pair_count {
+    invariant @pairs[i - 1].pose.at.is_within(2 * pace, @track[(i - 1) * spacing].at)
+    invariant every j in 1..i {
+      @pairs[j].pose.at.is_within(chain_length, @pairs[j - 1].pose.at)
+    }
+
+    (from, to) = (track_was[i * spacing], @track[i * spacing])
+    @pairs[i].update_tug(geometry.side_of(@aim - from.heading))
+    @pairs[i].mind.observe(from, to)
+    ahead = @pairs[i - 1].pose.at
+    @pairs[i].take_place(land, to, ahead, ahead.minus(@track[(i - 1) * spacing].at))
+  }
+
   @plow = dragged(@plow, @pairs[pair_count - 1].pose.at)
   :walked
+}
+
+// While it has no call to answer, the lead pair may turn the whole team out of habit.
+fn Team.let_lead_choose(edit self) {
+  @is_turning_unasked = false
+  habit = @pairs[0].mind.act() else return
+  @aim += habit.side.sign * if habit.is_about() { about_turn } else { quarter_turn }
+  @is_turning_unasked = true
+  @unasked_turns += 1
+}
+
+// A pair behind the lead acts on its habit by tugging, unless the team is turning that way anyway.
+fn Pair.update_tug(edit self, team_turns: Side?) {
+  if @tug is some(tug) {
+    @tug = if tug.stage + 1 < tug_stages.size { Tug { ..tug, stage: tug.stage + 1 } } else { none }
+  } else if @mind.act() is some(habit) and team_turns != some(habit.side) {
+    @tug = Tug { side: habit.side, stage: 0 }
+  }
+}
+
+// A pair stands on the track, unless it's tugging or the pair ahead hauls it off. It gets off the
+// track only as far as the hedges and the chain allow.
+fn Pair.take_place(edit self, land: Field, on_track: Pose, ahead: Point, haul: Point) {
+  var wanted = Pose { ..on_track, at: on_track.at.plus(haul) }
+  if @tug is some(tug) {
+    (steps_out, swerve) = tug_stages[tug.stage]
+    out = geometry.sideways(on_track.heading, tug.side)
+    wanted = Pose {
+      at: on_track.at.plus(Point { x: out.x * steps_out, y: out.y * steps_out }),
+      heading: on_track.heading + tug.side.sign * swerve,
+    }
+  }
+
+  is_allowed = has_room(land, wanted.at) and wanted.at.is_within(chain_length, ahead)
+  @pose = if is_allowed { wanted } else { on_track }
 }
 
 // The plow lies still while its chain is slack, and otherwise slides straight toward the hitch.

@@ -92,3 +92,65 @@ test "no ox walks into a hedge or a tree, or is ever trapped" (seed: Seed, legs:
 
   expect false
 }
+
+// Plows to and fro in the meadow, calling each about-turn unless the lead pair gets there first.
+// After an even number of furrows the team is facing east, just out of its last turn.
+fn Team.plow_furrows(edit self, furrows: Int) {
+  land = meadow()
+  for furrow in 0..furrows {
+    (column, side) = if furrow % 2 == 0 { (45, Side.right) } else { (10, Side.left) }
+    while @lead().at.cell().column != column { @walk(land, 1) }
+    if @pairs[0].mind.head() is none {
+      for _ in 0..2 { @call_turn(side) }
+    }
+
+    @walk(land, about_turn)
+  }
+}
+
+fn trained_team(furrows: Int) -> Team {
+  var team = Team.new(Point { x: 104, y: 64 })
+  team.plow_furrows(furrows)
+  team
+}
+
+test "after two turns at each end, the team plows on with no calls, and no pair tugs" {
+  var team = trained_team(4)
+  land = meadow()
+  expect team.unasked_turns == 0
+  for _ in 0..10 * (35 + about_turn) {
+    team.walk(land, 1)
+    expect team.pairs.all(pair => pair.tug is none)
+  }
+
+  expect team.unasked_turns == 10 and team.lead().at == Point { x: 168, y: 15 * 64 }
+  expect team.pairs.all(pair => pair.mind.memory.habits().size == 2)
+}
+
+test "calling a turn that the team has just begun by itself doesn't overdo it" {
+  var team = trained_team(4)
+  team.walk(meadow(), 36)
+  expect team.is_turning_unasked
+  for _ in 0..2 { team.call_turn(:right) }
+  expect team.aim == about_turn
+}
+
+// Drives a trained team past its turning place, and returns how far the plow strays from the line.
+fn stray(calls_on: [Int]) -> Int {
+  var team = trained_team(8), farthest = 0
+  land = meadow()
+  team.walk(land, 28)
+  for step in 0..20 {
+    if calls_on.has(step) { team.call_on() }
+    team.walk(land, 1)
+    expect team.lead().heading == 0
+    farthest = max(farthest, team.plow.y - team.lead().at.y)
+  }
+
+  farthest
+}
+
+test "pairs that haven't heard on tug the plow off its rows, and those that have don't" {
+  expect stray([0]) >= 16
+  expect stray([0, 8]) == 0
+}
