@@ -5,15 +5,19 @@ import ./geometry { Point }
 import ./scenery
 import ./team { Pair, Team }
 
-// Each pair's color, from the lead back.
-pub const coats: [Color; team.pair_count] = [
-  :numbered(231),
-  :numbered(223),
-  :numbered(209),
-  :numbered(248),
-]
-
 const black: Color = :numbered(16)
+
+// A head that's swung in warning stands out from everything else on the field.
+pub const alert = Style { color: :numbered(226), background: black, bold: true, reverse: true }
+
+pub fn coat(pair: Pair) -> Color {
+  match pair.mind.memory.temper {
+    :lead => :numbered(231)
+    :second => :numbered(223)
+    :third => :numbered(216)
+    :wheel => :numbered(250)
+  }
+}
 
 // A head points the way that it faces.
 table head(twelfths: Int) -> Str {
@@ -43,8 +47,8 @@ fn put_over(edit frame: Frame, land: Field, at: Point, text: Str, color: Color) 
 // The heads go on last, so that nothing but another head can hide one in a tight turn.
 pub fn put_team(edit frame: Frame, land: Field, oxen: Team) {
   put_plow(edit frame, land, oxen)
-  for i, pair in reverse oxen.pairs { put_bodies(edit frame, land, pair, coats[i]) }
-  for i, pair in reverse oxen.pairs { put_heads(edit frame, land, pair, coats[i]) }
+  for pair in reverse oxen.pairs { put_bodies(edit frame, land, pair) }
+  for pair in reverse oxen.pairs { put_heads(edit frame, land, pair) }
 }
 
 // The plow is drawn at the front of the ground that it has cut, with the plowman behind it.
@@ -66,20 +70,29 @@ fn along(start: Point, line: Point, eighths: Int) -> Point {
   start.plus(Point { x: line.x * eighths / 8, y: line.y * eighths / 8 })
 }
 
-fn put_bodies(edit frame: Frame, land: Field, pair: Pair, coat: Color) {
+fn put_bodies(edit frame: Frame, land: Field, pair: Pair) {
   (left, right) = pair.oxen()
   ahead = geometry.forward(pair.pose.heading)
-  put_over(edit frame, land, pair.pose.at, "─", coat)
+  put_over(edit frame, land, pair.pose.at, "─", coat(pair))
 
   // There's room for a back behind the head only where the oxen walk along a row.
   if ahead.y == 0 {
-    for ox in [left, right] { put_over(edit frame, land, ox.minus(ahead), "■", coat) }
+    for ox in [left, right] { put_over(edit frame, land, ox.minus(ahead), "■", coat(pair)) }
   }
 }
 
-fn put_heads(edit frame: Frame, land: Field, pair: Pair, coat: Color) {
+fn put_heads(edit frame: Frame, land: Field, pair: Pair) {
   (left, right) = pair.oxen()
   for ox in [left, right] {
-    put_over(edit frame, land, ox, head(pair.pose.heading.floor_mod(12)), coat)
+    if pair.mind.head() is some(side) {
+      put(
+        edit frame,
+        ox,
+        head((pair.pose.heading + side.sign * geometry.quarter_turn).floor_mod(12)),
+        alert,
+      )
+    } else {
+      put_over(edit frame, land, ox, head(pair.pose.heading.floor_mod(12)), coat(pair))
+    }
   }
 }

@@ -4,7 +4,9 @@ import extra/tui { Frame, Key, Style }
 import ./app { App }
 import ./day { Call, Day, beats_in_day }
 import ./figures
+import ./pair_cards
 import ./scenery
+import ./team { Team }
 import ./field
 
 const width = 80
@@ -49,11 +51,11 @@ fn plowing(edit app: App) {
   }
 
   top_line(app)
-  ui.canvas(
-    width: :fixed(field.columns),
-    height: :fill,
-    (edit frame) => draw_field(edit frame, app.day),
-  )
+  ui.row(height: :fill, () => {
+    ui.canvas(width: :fixed(field.columns), (edit frame) => draw_field(edit frame, app.day))
+    ui.column(width: :fill, () => pair_cards.show(app.day.team))
+  })
+
   ui.label(if app.is_paused { "Paused. Press p to go on." } else { news(app.day) })
   ui.label("←/a left   →/d right   ↑/w on   ↓/s whoa   p pause   q quit", style: Style {
     dim: true,
@@ -88,9 +90,28 @@ fn draw_field(edit frame: Frame, today: Day) {
 fn news(today: Day) -> Text {
   match today.gait {
     :at_gate => "Call \"on\" to begin. Left and right are the oxen's own, a quarter turn each."
-    :walking => ""
+    :walking => mischief(today.team)
     :snagged => "The plow snags on roots. Swing early and wide, since it cuts the corners."
     :standing => "The team stands, but the sun doesn't."
     :balked => "The lead pair balks, with no room ahead. Call left or right."
   }
+}
+
+// What the oxen are up to of their own accord, with the most pressing first.
+fn mischief(oxen: Team) -> Text {
+  if oxen.pairs[0].mind.head() is some(side) {
+    return "The lead pair looks {side.name}, and means to turn. Call \"on\" to keep straight."
+  }
+
+  if oxen.pairs.any(pair => pair.tug is not none) {
+    return "A pair behind pulls for its old turning place, and drags the plow off its line."
+  }
+
+  if oxen.is_turning_unasked { return "The oxen turn before you ask." }
+  if oxen.aim == oxen.pairs[0].pose.heading
+      and oxen.pairs.any(pair => pair.mind.head() is not none) {
+    return "Heads are swinging behind the lead. Call \"on\" to keep them in line."
+  }
+
+  ""
 }

@@ -82,3 +82,43 @@ test "the day waits while the terminal is too small, and q still quits" {
 test "a screen of any size can be drawn" (columns: u8, rows: u8) {
   _ = Screen((Int(columns), Int(rows)))
 }
+
+// Plays without drawing until the lead pair is in this column.
+fn Screen.walk_to(edit self, column: Int) {
+  while @app.day.team.pairs[0].pose.at.cell().column != column { @app.day.tick() }
+}
+
+// Turns twice at each end, in columns 45 and 12.
+fn Screen.teach(edit self) {
+  @press("w")
+  for (column, keys) in [(45, "dd"), (12, "aa"), (45, "dd"), (12, "aa")] {
+    @walk_to(column)
+    @press(keys)
+  }
+}
+
+test "the lead pair's heads swing on the field and on its card, and then it turns" {
+  var screen = Screen()
+  screen.teach()
+  screen.walk_to(35)
+  expect screen.text().count("■►") == 8 and screen.text().contains("2 habits")
+
+  screen.walk_to(36)
+  text = screen.text()
+  expect text.count("■▼") == 2 and text.count("( oo)►") == 2 and text.contains("right in 9")
+  expect text.contains("The lead pair looks right")
+
+  screen.walk_to(46)
+  expect screen.text().contains("The oxen turn before you ask")
+    and screen.text().contains("knew it")
+}
+
+test "on straightens the heads, and the team walks past the place" {
+  var screen = Screen()
+  screen.teach()
+  screen.walk_to(44)
+  screen.press("w")
+  expect screen.text().count("■►") == 8 and screen.text().contains("if you say so")
+  screen.walk_to(50)
+  expect screen.app.day.team.unasked_turns == 0
+}

@@ -1,0 +1,65 @@
+// The cards beside the field, which show each pair's faces and what it has in mind.
+import extra/term_ui as ui
+import extra/tui { Style }
+import ./figures
+import ./geometry { Side }
+import ./memory { Temper }
+import ./team { Pair, Team }
+
+// The left ox comes first. By custom it has the shorter name, so that each knows its own.
+table names(temper: Temper) -> Str {
+  :lead   => "Quick & Nimble"
+  :second => "Lark & Linnet"
+  :third  => "Duke & Diamond"
+  :wheel  => "Stone & Solomon"
+}
+
+table horns(head: Side?) -> Str {
+  none         => "   (___)   (___)"
+  some(:left)  => "  (___)   (___)"
+  some(:right) => "    (___)   (___)"
+}
+
+table faces(head: Side?) -> Str {
+  none         => " ══(o o)═══(o o)══"
+  some(:left)  => " ◄(oo )══◄(oo )═══"
+  some(:right) => " ═══( oo)►══( oo)►"
+}
+
+pub fn title(pair: Pair) {
+  temper = pair.mind.memory.temper
+  ui.label(" {Int(temper) + 1} {names(temper)}", style: Style {
+    color: figures.coat(pair),
+    bold: true,
+  })
+}
+
+pub fn show(oxen: Team) {
+  for pair in oxen.pairs {
+    head = pair.mind.head()
+    coat = Style { color: figures.coat(pair) }
+    title(pair)
+    ui.label(horns(head), style: coat)
+    ui.label(faces(head), style: coat)
+    ui.label(
+      " {thought(pair)} ",
+      style: if head is none { Style { dim: true } } else { figures.alert },
+      align: :center,
+    )
+    ui.label("")
+  }
+}
+
+fn thought(pair: Pair) -> Text {
+  if pair.mind.urge is :warning(warning) {
+    return "{warning.habit.side.name} in {warning.steps_left}"
+  }
+
+  if pair.tug is some(tug) { return "tugging {tug.side.name}" }
+  if pair.mind.urge is :heeding(_) { return "if you say so" }
+  if pair.mind.memory.is_surprised() { return "dragged round" }
+  if pair.mind.memory.making is not none { return "knew it" }
+
+  habits = pair.mind.memory.habits().size
+  if habits == 0 { "no habits" } else { habits.with_noun("habit", "habits") }
+}
