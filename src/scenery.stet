@@ -36,11 +36,10 @@ fn mark(ground: Ground, cell: Cell) -> Str {
   }
 }
 
+pub fn style(ground: Ground) -> Style { Style { color: ink(ground), background: shade(ground) } }
+
 pub fn put_ground(edit frame: Frame, at: Cell, ground: Ground) {
-  frame.put(at.column, at.row, mark(ground, at), Style {
-    color: ink(ground),
-    background: shade(ground),
-  })
+  frame.put(at.column, at.row, mark(ground, at), style(ground))
 }
 
 // Returns a picture of the whole field, with a character for each cell.

@@ -4,8 +4,10 @@ import extra/tui { Frame, Key, Style }
 import ./app { App }
 import ./day { Call, Day, beats_in_day }
 import ./figures
+import ./layout
 import ./pair_cards
 import ./scenery
+import ./sunset
 import ./team { Team }
 import ./field
 
@@ -34,7 +36,10 @@ pub fn show(edit app: App) {
     height = min(rows, field.rows + margin)
     ui.row(() => {
       ui.spacer()
-      ui.column(width: :fixed(width), height: :fixed(height), () => plowing(edit app))
+      ui.column(width: :fixed(width), height: :fixed(height), () => {
+        if app.day.is_over() { evening(edit app) } else { plowing(edit app) }
+      })
+
       ui.spacer()
     })
   })
@@ -42,6 +47,7 @@ pub fn show(edit app: App) {
 
 fn plowing(edit app: App) {
   if ui.is_pressed(:char('p')) { app.is_paused = not app.is_paused }
+  if ui.is_pressed(:char('u')) { app.day.unyoke() }
   if not app.is_paused {
     for (key, letter, call) in call_keys {
       if ui.is_pressed(key) or ui.is_pressed(:char(letter)) { app.day.call(call) }
@@ -57,9 +63,18 @@ fn plowing(edit app: App) {
   })
 
   ui.label(if app.is_paused { "Paused. Press p to go on." } else { news(app.day) })
-  ui.label("←/a left   →/d right   ↑/w on   ↓/s whoa   p pause   q quit", style: Style {
+  ui.label("←/a left   →/d right   ↑/w on   ↓/s whoa   p pause   u unyoke   q quit", style: Style {
     dim: true,
   })
+}
+
+fn evening(edit app: App) {
+  if ui.is_pressed(:char('r')) { app = App.new(app.seed) }
+  if ui.is_pressed(:char('n')) { app = App.new(app.seed % layout.field_count + 1) }
+
+  top_line(app)
+  sunset.show(app.day)
+  ui.label("n next field   r this field again   q quit", style: Style { dim: true })
 }
 
 fn top_line(app: App) {

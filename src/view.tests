@@ -122,3 +122,28 @@ test "on straightens the heads, and the team walks past the place" {
   screen.walk_to(50)
   expect screen.app.day.team.unasked_turns == 0
 }
+
+test "at sunset the map appears, with the score and the habits of the pairs that learned" {
+  var screen = Screen()
+  screen.teach()
+  screen.walk_to(20)
+  screen.press("s")
+  while screen.app.day.beats_left > 1 { screen.app.day.tick() }
+  expect not screen.text().contains("missed")
+
+  screen.wait(1)
+  (text, land) = (screen.text(), screen.app.day.field)
+  expect text.contains("{land.score} plowed") and text.contains("{land.missed()} missed")
+  expect text.contains("A ► about right ×2") and text.contains("B ◄ about left ×2")
+  expect text.count("no habits") == 3
+}
+
+test "u ends the day early, even in a pause, and then r or n begins a fresh one" {
+  (start, key, seed) = each((7, "r", 7), (7, "n", 8), (9999, "n", 1))
+  var screen = Screen()
+  screen.app = App.new(start)
+  screen.press(each("wu", "wpu"))
+  expect screen.text().contains("missed")
+  screen.press(key)
+  expect screen.app == App.new(seed) and screen.text().contains("to begin")
+}

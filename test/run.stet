@@ -31,6 +31,8 @@ fn main() {
   wait_for(terminal, edit screen, "Field ")
   terminal.add("w".bytes)
   wait_for(terminal, edit screen, "balk")
+  terminal.add("u".bytes)
+  wait_for(terminal, edit screen, "missed")
   terminal.add("q".bytes)
 
   // Read to the end, since it can't end while the terminal's buffer is full.

@@ -1,0 +1,133 @@
+// The map at the end of the day: the furrows, the missed ground and the team's habits.
+import extra/term_ui as ui
+import extra/tui { Frame, Style }
+import ./day { Day }
+import ./field { Field, Ground }
+import ./figures
+import ./geometry { Cell, Compass }
+import ./memory { Turn }
+import ./pair_cards
+import ./scenery
+import ./team { Pair, Team }
+
+// Each row of the map shows two rows of the field, so that all of it fits on the screen.
+const map_rows = field.rows / 2
+
+const missed_style = Style { color: :numbered(112) }
+
+pub fn show(today: Day) {
+  places = habit_places(today.team)
+  ui.row(height: :fixed(map_rows), () => {
+    ui.canvas(
+      width: :fixed(field.columns),
+      (edit frame) => draw_map(edit frame, today.field, places),
+    )
+    ui.column(width: :fill, gap: 1, () => {
+      for pair in today.team.pairs { ui.column(() => list_habits(pair, places)) }
+    })
+  })
+
+  ui.styled_text(
+    runs: [
+      tui.Run { text: "══", style: scenery.style(:furrow(:level)) },
+      tui.Run { text: " {today.field.score} plowed   " },
+      tui.Run { text: "██", style: missed_style },
+      tui.Run { text: " {today.field.missed()} missed   " },
+      tui.Run { text: "A", style: figures.alert },
+      tui.Run { text: " habit: facing, turn, × times remembered" },
+    ],
+    wraps: false,
+  )
+
+  turns = today.team.unasked_turns.with_noun("turn", "turns")
+  ui.label("{verdict(today.field.percent_plowed())} The oxen made {turns} unasked.")
+}
+
+table verdict(percent: Int) -> Str {
+  0..=24  => "The rooks go hungry."
+  25..=49 => "A thin harvest, and talk at the alehouse."
+  50..=69 => "Bread for the winter, just."
+  70..=84 => "An honest day's plowing."
+  else    => "The best furrows in the parish."
+}
+
+// Pairs whose habits agree share one place on the map.
+fn habit_places(oxen: Team) -> List<Turn> {
+  var places = List<Turn>()
+  for pair in oxen.pairs {
+    for habit in pair.mind.memory.habits() {
+      if not places.any(place => place.agrees_with(habit)) { places.push(habit) }
+    }
+  }
+
+  places
+}
+
+fn letter(index: Int) -> Text { "{Char(u8(Int('A') + index))}" }
+
+table pointer(facing: Compass) -> Str {
+  :east  => "►"
+  :south => "▼"
+  :west  => "◄"
+  :north => "▲"
+}
+
+fn list_habits(pair: Pair, places: [Turn]) {
+  pair_cards.title(pair)
+  habits = pair.mind.memory.habits()
+  if habits.is_empty() { ui.label("   no habits", style: Style { dim: true }) }
+  for habit in habits {
+    place =
+      places.find_where(place => place.agrees_with(habit)) else panic("every habit has a place")
+    turn = if habit.is_about() { "about {habit.side.name}" } else { "{habit.side.name}" }
+    ui.label(" {letter(place)} {pointer(habit.facing)} {turn} ×{pair.mind.memory.evidence(habit)}")
+  }
+}
+
+fn halves(land: Field, column: Int, map_row: Int) -> (Ground, Ground) {
+  (land.at(Cell { column, row: 2 * map_row }), land.at(Cell { column, row: 2 * map_row + 1 }))
+}
+
+fn draw_map(edit frame: Frame, land: Field, places: [Turn]) {
+  for row in 0..map_rows {
+    for column in 0..field.columns {
+      put_halves(edit frame, Cell { column, row }, halves(land, column, row))
+    }
+  }
+
+  for place in places { put_line(edit frame, land, place) }
+  for index, place in places { put_letter(edit frame, place, letter(index)) }
+}
+
+// Every missed cell is shown, as a half block. Otherwise a tree or a hedge wins over a furrow.
+fn put_halves(edit frame: Frame, at: Cell, both: (Ground, Ground)) {
+  match both {
+    (:sod, :sod) => put_missed(edit frame, at, "█", :sod)
+    (:sod, lower) => put_missed(edit frame, at, "▀", lower)
+    (upper, :sod) => put_missed(edit frame, at, "▄", upper)
+    (:furrow(_), lower) => scenery.put_ground(edit frame, at, lower)
+    (upper, _) => scenery.put_ground(edit frame, at, upper)
+  }
+}
+
+fn put_missed(edit frame: Frame, at: Cell, block: Str, behind: Ground) {
+  frame.put(at.column, at.row, block, Style { ..missed_style, background: scenery.shade(behind) })
+}
+
+// A habit applies in every furrow, so it's a line across them.
+fn put_line(edit frame: Frame, land: Field, habit: Turn) {
+  at = habit.place.cell()
+  style = Style { color: figures.alert.color, background: scenery.shade(:furrow(:level)) }
+  is_upright = habit.facing is :east | :west
+  for along in 0..(if is_upright { map_rows } else { field.columns }) {
+    (column, row) = if is_upright { (at.column, along) } else { (along, at.row / 2) }
+    if halves(land, column, row) is (:furrow(_), :furrow(_)) {
+      frame.put(column, row, if is_upright { "┊" } else { "┈" }, style)
+    }
+  }
+}
+
+fn put_letter(edit frame: Frame, habit: Turn, name: Str) {
+  at = habit.place.cell()
+  frame.put(at.column, at.row / 2, name, figures.alert)
+}
