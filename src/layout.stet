@@ -50,13 +50,14 @@ pub fn crooked_field(seed: Seed) -> Field {
   })
 }
 
+// The waist lasts four furrows, which is just long enough to teach the lead pair both its ends.
 fn side_hedge(edit rng: Rng, waist_depth: Int) -> List<Bend> {
-  waist = rng.between(18, 21)
+  waist = rng.between(15, 17)
   [
     Bend { row: 0, depth: rng.between(3, 4) },
-    Bend { row: waist - 5, depth: rng.between(2, 3) },
+    Bend { row: waist - 4, depth: rng.between(2, 3) },
     Bend { row: waist, depth: waist_depth },
-    Bend { row: waist + 6, depth: waist_depth + rng.between(-1, 1) },
+    Bend { row: waist + 8, depth: waist_depth + rng.between(-1, 1) },
     Bend { row: waist + 11, depth: rng.between(2, 4) },
     Bend { row: rows, depth: rng.between(2, 7) },
   ]

@@ -14,7 +14,7 @@ test "a field is hedged all round, narrows, widens again and has trees" (seed: S
     }
   }
 
-  expect width(land, 23) + 5 <= min(width(land, 5), width(land, 32))
+  expect width(land, 20) + 5 <= min(width(land, 5), width(land, 32))
   expect tree_cells >= 15 and land.score == 0
 }
 

@@ -71,3 +71,10 @@ test "a turn is a surprise unless it's near a habit" {
   memory.observe(Pose { at: Point { x: column * pace, y: 64 }, heading: 0 }, 1)
   expect memory.is_surprised() == is_surprised
 }
+
+test "a turn that reverses out of another counts from where the pair first faces square" {
+  var memory = Memory(:lead)
+  memory.turn_at(50, from: -2, bend: 8)
+  expect memory.turns
+    == [Turn { place: Point { x: 802, y: 66 }, facing: :east, side: :right, sweep: 6 }]
+}
