@@ -69,7 +69,7 @@ test "the team balks at a hedge, and shuffles round when it's called" {
 data Leg { call: Side?, steps: LegLength }
 type LegLength = Int where 0 <= it <= 40
 
-test "no ox walks into a hedge or a tree, or is ever trapped" (seed: Seed, legs: List<Leg>) {
+fn expect_never_trapped(seed: Seed, legs: [Leg]) {
   land = layout.crooked_field(seed)
   var team = new_team()
   for leg in legs {
@@ -83,14 +83,41 @@ test "no ox walks into a hedge or a tree, or is ever trapped" (seed: Seed, legs:
     }
   }
 
-  // Turning at each balk gets the team five columns away from wherever it ended up.
+  // Calling on, and turning at each balk, gets the team five columns from wherever it ended up.
   corner = team.lead().at
   for _ in 0..100 {
+    team.call_on()
     if team.step(land) is :balked { team.call_turn(:right) }
     if not team.lead().at.is_within(80, corner) { return }
   }
 
   expect false
+}
+
+test "no ox walks into a hedge or a tree, or is ever trapped" (seed: Seed, legs: List<Leg>) {
+  expect_never_trapped(seed, legs)
+}
+
+test "a team that has learned to pace up and down by the hedge can be called out of it" {
+  (left, right) = (some(Side.left), some(Side.right))
+  legs = [
+    (left, 6),
+    (left, 0),
+    (left, 6),
+    (left, 0),
+    (left, 10),
+    (left, 3),
+    (right, 9),
+    (left, 3),
+    (right, 0),
+    (right, 9),
+    (left, 2),
+    (right, 6),
+    (left, 0),
+    (left, 34),
+  ]
+
+  expect_never_trapped(1, legs.map(((call, steps)) => Leg { call, steps }))
 }
 
 // Plows to and fro in the meadow, calling each about-turn unless the lead pair gets there first.
