@@ -19,6 +19,15 @@ const tolerance = 4 * pace
 
 // Oxen judge a place by how far along the furrow it is, so turns in different furrows can agree.
 pub fn Turn.agrees_with(self, other: Turn) -> Bool {
+  // The claims about evidence rest on this function, so it has a claim of its own.
+  spec gap = if @facing is :east | :west {
+    @place.x - other.place.x
+  } else {
+    @place.y - other.place.y
+  }
+
+  claim result == (@side == other.side and @facing == other.facing and -64 <= gap <= 64)
+
   @facing == other.facing
     and @side == other.side
     and -tolerance <= @facing.distance(@place, other.place) <= tolerance
