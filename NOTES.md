@@ -13,3 +13,23 @@
 4. The two oxen of a pair stay side by side, and each pair stays chained to the one ahead.
 5. No ox walks into a hedge or a tree, and I can always turn the team out of a corner.
 6. The sun always sets, and nothing is plowed after it has.
+
+## Other rules
+- The plow turns four columns by two rows at a time. It's never lifted, so it plows through turns.
+- The sun waits for the first call. It also waits in a pause, and while the terminal is too small.
+- Left and right also start a standing team. They add up to an about-turn at most, counting any
+  turn that the oxen began by themselves.
+- With no room ahead, the lead pair balks until it's called round, and then shuffles slowly on the
+  spot. Oxen don't block one another, so a team can double back through itself.
+- A plow that's dragged over a hedge or a tree slows the team, and scores nothing there.
+- From the lead back, the pairs remember their last 8, 10, 12 and 16 turns, and need 2, 3, 3 and 4
+  that agree for a habit. Turns agree if they're to the same side, from the same direction, and
+  within four steps along the furrow, in whichever furrow.
+- A habit repeats the latest of its turns, in place and in size. Unasked turns are remembered too,
+  so a habit that's left alone grows. Tugs and sidesteps aren't remembered.
+- A turn that reverses out of another is remembered from where the pair first faces square.
+- A warning lasts nine steps, or as few as six just after a turn. With less room, the habit is skipped.
+- "On" makes each pair that was warning forget the oldest turn behind that habit. It doesn't stop a
+  turn or a tug that has begun.
+- The map lists the habits that the team holds at sunset, and not those that it has lost.
+- Each field starts with an untrained team. Nothing is saved.
