@@ -28,8 +28,9 @@ pub type Day {
   // How much longer the last step takes.
   beats_to_next_step: Size = 0,
 }
-  // Nothing puts the sun back, and nothing is plowed once it has set.
+  // Nothing puts the sun back or makes it wait again, and nothing is plowed once it has set.
   claim every method { @beats_left <= old @beats_left }
+  claim every method { old @gait is :at_gate or @gait is not :at_gate }
   claim every method { old @beats_left > 0 or @field == old @field }
 
 pub fn Day.new(seed: Seed) -> Day {

@@ -135,6 +135,17 @@ pub fn Team.step(edit self, land: Field) -> Progress {
   @pairs[0].mind.observe(lead, next)
   for i in 1..pair_count {
     invariant @pairs[i - 1].pose.at.is_within(2 * pace, @track[(i - 1) * spacing].at)
+    invariant every j in 1..pair_count { j < i or @pairs[j] == (old @pairs)[j] }
+    invariant every j in 0..i {
+      if (old @pairs)[j].tug is none and @pairs[j].tug is some(tug) {
+        (old @pairs)[j].mind.may_turn(tug.side)
+      }
+    }
+
+    invariant every j in 0..i {
+      @pairs[j].pose.heading == @track[j * spacing].heading or (j > 0 and @pairs[j].tug is not none)
+    }
+
     invariant every j in 1..i {
       @pairs[j].pose.at.is_within(chain_length, @pairs[j - 1].pose.at)
     }
