@@ -12,7 +12,7 @@ import ./view
 
 // Plow a crooked field with eight oxen who learn your turning places.
 data Options {
-  field: Seed?,  // plow field N, from 1 to 9999, and not a random one
+  field: Seed?,  // plow field N, and not a random one
 }
 
 Options is cli.Cli { field as "--field N" }
