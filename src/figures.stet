@@ -44,11 +44,13 @@ fn put_over(edit frame: Frame, land: Field, at: Point, text: Str, color: Color) 
   })
 }
 
-// The heads go on last, so that nothing but another head can hide one in a tight turn.
+// Pairs overlap in a tight turn. So heads go on after bodies, and swung heads go on last, where
+// nothing but another warning can hide them.
 pub fn put_team(edit frame: Frame, land: Field, oxen: Team) {
   put_plow(edit frame, land, oxen)
   for pair in reverse oxen.pairs { put_bodies(edit frame, land, pair) }
   for pair in reverse oxen.pairs { put_heads(edit frame, land, pair) }
+  for pair in reverse oxen.pairs { put_swung_heads(edit frame, pair) }
 }
 
 // The plow is drawn at the front of the ground that it has cut, with the plowman behind it.
@@ -84,15 +86,13 @@ fn put_bodies(edit frame: Frame, land: Field, pair: Pair) {
 fn put_heads(edit frame: Frame, land: Field, pair: Pair) {
   (left, right) = pair.oxen()
   for ox in [left, right] {
-    if pair.mind.head() is some(side) {
-      put(
-        edit frame,
-        ox,
-        head((pair.pose.heading + side.sign * geometry.quarter_turn).floor_mod(12)),
-        alert,
-      )
-    } else {
-      put_over(edit frame, land, ox, head(pair.pose.heading.floor_mod(12)), coat(pair))
-    }
+    put_over(edit frame, land, ox, head(pair.pose.heading.floor_mod(12)), coat(pair))
   }
+}
+
+fn put_swung_heads(edit frame: Frame, pair: Pair) {
+  side = pair.mind.head() else return
+  swung = pair.pose.heading + side.sign * geometry.quarter_turn
+  (left, right) = pair.oxen()
+  for ox in [left, right] { put(edit frame, ox, head(swung.floor_mod(12)), alert) }
 }

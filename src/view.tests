@@ -1,5 +1,5 @@
 // A Session runs the view with no terminal.
-import ./geometry { about_turn }
+import ./geometry { Cell, Compass, Side, about_turn }
 
 data Screen { app: App, session: ui.Session }
 
@@ -9,9 +9,11 @@ fn Screen.new(size: (Int, Int) = (80, 24)) -> Screen {
   screen
 }
 
-fn Screen.text(edit self) -> Text {
-  @session.render((edit provider) => with ui.View = edit provider { show(edit @app) }).text()
+fn Screen.frame(edit self) -> Frame {
+  @session.render((edit provider) => with ui.View = edit provider { show(edit @app) })
 }
+
+fn Screen.text(edit self) -> Text { @frame().text() }
 
 fn Screen.press(edit self, keys: Str) {
   @session.send_keys(keys)
@@ -121,6 +123,119 @@ test "on straightens the heads, and the team walks past the place" {
   expect screen.text().count("■►") == 8 and screen.text().contains("if you say so")
   screen.walk_to(50)
   expect screen.app.day.team.unasked_turns == 0
+}
+
+// Makes some calls, and then plays without drawing until the team has walked this many steps.
+fn Screen.drive(edit self, keys: Str, steps: Int) {
+  @press(keys)
+  for _ in 0..steps {
+    from = @app.day.team.pairs[0].pose.at
+    while @app.day.team.pairs[0].pose.at == from {
+      expect @app.day.gait is :walking and not @app.day.is_over()
+      @app.day.tick()
+    }
+  }
+}
+
+// Drives four laps, which teaches every pair to turn about to this side when it faces this way.
+// Then lets the team go on by itself, until the heads of this pair have just swung for that turn.
+fn about_to_turn(pair: Int, facing: Compass, side: Side) -> Screen {
+  var screen = Screen()
+  screen.drive("d", 8)
+  screen.drive(if facing is :east | :west { "a" } else { "" }, 8)
+  for _ in 0..8 {
+    screen.drive(if side is :left { "aa" } else { "dd" }, about_turn + 12)
+  }
+
+  for wants_warning in [false, true] {
+    while screen.is_warning(pair, facing) != wants_warning { screen.drive("", 1) }
+  }
+
+  screen
+}
+
+fn Screen.is_warning(self, pair: Int, facing: Compass) -> Bool {
+  oxen = @app.day.team.pairs[pair]
+  oxen.mind.head() is not none and geometry.compass(oxen.pose.heading) == facing
+}
+
+// The characters on the field that are lit up as a warning.
+fn Screen.lit_cells(edit self) -> Map<Cell, Char> {
+  var lit = Map<Cell, Char>()
+  for row, runs in @frame().runs() {
+    var column = 0
+    for run in runs {
+      for mark in run.text.chars {
+        if run.style.reverse and column < field.columns {
+          lit[Cell { column, row: row - 1 }] = mark
+        }
+
+        column += 1
+      }
+    }
+  }
+
+  lit
+}
+
+fn Screen.card(edit self, pair: Int) -> Text {
+  @text().lines()[1 + 5 * pair..5 + 5 * pair].join("\n")
+}
+
+table swung_head(facing: Compass, side: Side) -> Char {
+  :east  | :left  => '▲'
+  :east  | :right => '▼'
+  :south | :left  => '►'
+  :south | :right => '◄'
+  :west  | :left  => '▼'
+  :west  | :right => '▲'
+  :north | :left  => '◄'
+  :north | :right => '►'
+}
+
+test "every pair's heads light up and swing to the side of its turn, whichever way it faces" {
+  (pair, facing, side) = (each(0..4), each(Compass.all), each(Side.all))
+  var screen = about_to_turn(pair, facing, side)
+  for steps_left in reverse 0..=9 {
+    (lit, pairs) = (screen.lit_cells(), screen.app.day.team.pairs)
+    (left, right) = pairs[pair].oxen()
+    for ox in [left, right] { expect lit.get(ox.cell()) == swung_head(facing, side) }
+    expect lit.size == 2 * pairs.count(other => other.mind.head() is not none)
+
+    card = screen.card(pair)
+    expect card.count(if side is :left { "◄(oo )" } else { "( oo)►" }) == 2
+    expect card.contains("{side.name} in {steps_left}")
+    if pair == 0 {
+      expect screen.text().contains("The lead pair looks {side.name}")
+    }
+
+    screen.drive("", 1)
+    bend = screen.app.day.team.pairs[pair].pose.heading - pairs[pair].pose.heading
+    expect geometry.side_of(bend) == if steps_left == 0 { some(side) } else { none }
+  }
+}
+
+test "a player who takes a second to see the heads swing can still stop any pair's turn" {
+  (pair, key) = (each(0..4), each("w", "\x1b[A"))
+  var screen = about_to_turn(pair, :east, :right)
+  for _ in 0..100 {
+    screen.session.advance(10ms)
+    expect screen.card(pair).contains("right in")
+  }
+
+  screen.press(key)
+  expect screen.lit_cells().is_empty() and screen.card(pair).contains("if you say so")
+}
+
+test "the clock beats twenty times a second, however many keys are pressed" {
+  var screen = Screen()
+  for _ in 0..100 {
+    screen.press("wadw")
+    screen.session.advance(10ms)
+    _ = screen.text()
+  }
+
+  expect screen.app.day.beats_left == beats_in_day - 20
 }
 
 test "at sunset the map appears, with the score and the habits of the pairs that learned" {
