@@ -29,7 +29,8 @@
   so a habit that's left alone grows. Tugs and sidesteps aren't remembered.
 - A turn that reverses out of another is remembered from where the pair first faces square.
 - A warning lasts nine steps, or as few as six just after a turn. With less room, the habit is skipped.
-- "On" makes each pair that was warning forget the oldest turn behind that habit. It doesn't stop a
-  turn or a tug that has begun.
+- "On" makes each pair that was warning forget the oldest turn behind that habit. That turn still
+  counts as one of the pair's last few, so older ones last no longer for it. "On" doesn't stop a turn
+  or a tug that has begun.
 - The map lists the habits that the team holds at sunset, and not those that it has lost.
 - Each field starts with an untrained team. Nothing is saved.

@@ -35,24 +35,30 @@ pub fn Turn.agrees_with(self, other: Turn) -> Bool {
 
 pub type Memory {
   pub readonly temper: Temper,
-  // The oldest comes first.
-  pub readonly turns: List<Turn> = [],
+  // The pair's last turns, with the oldest first. One that it has been made to forget leaves a gap,
+  // so that the turns before it still grow old.
+  pub readonly turns: List<Turn?> = [],
   // The turn that the pair is in the middle of.
   pub readonly making: Turn? = none,
 }
 
 pub fn Memory.new(temper: Temper) -> Memory { Memory { temper } }
 
+fn Turn.is_backed_by(self, remembered: Turn?) -> Bool {
+  remembered is some(other) and @agrees_with(other)
+}
+
 // The remembered turns that agree with this one.
-pub fn Memory.evidence(self, turn: Turn) -> Size { @turns.count(other => turn.agrees_with(other)) }
+pub fn Memory.evidence(self, turn: Turn) -> Size { @turns.count(other => turn.is_backed_by(other)) }
 
 // A habit is the latest of enough turns that agree. The oldest habit comes first.
 pub fn Memory.habits(self) -> List<Turn> {
   claim every habit in result { @evidence(habit) >= 2 }
 
   var habits = List<Turn>()
-  for i, turn in @turns {
-    is_latest = not @turns[i + 1..].any(later => turn.agrees_with(later))
+  for i, remembered in @turns {
+    turn = remembered else continue
+    is_latest = not @turns[i + 1..].any(later => turn.is_backed_by(later))
     if is_latest and @evidence(turn) >= @temper.needs { habits.push(turn) }
   }
 
@@ -69,7 +75,7 @@ pub fn Memory.is_surprised(self) -> Bool {
 pub fn Memory.observe(edit self, from: Pose, to: Heading) {
   // **No turn is imagined.** A pair remembers only a turn that it was making, and it begins one
   // only where its heading changes.
-  claim every turn in @turns { (old @turns).has(turn) or old @making == some(turn) }
+  claim every turn in @turns { (old @turns).has(turn) or old @making == turn }
   claim if @making is some(turn) {
     geometry.side_of(to - from.heading) == some(turn.side)
       and (turn.place == from.at or (old @making is some(begun) and turn.place == begun.place))
@@ -93,9 +99,7 @@ pub fn Memory.observe(edit self, from: Pose, to: Heading) {
 
 // Weakens a habit, by forgetting the oldest turn that it rests on.
 pub fn Memory.doubt(edit self, habit: Turn) {
-  claim every turn in @turns { (old @turns).has(turn) }
+  claim every turn in @turns { turn is none or (old @turns).has(turn) }
 
-  if @turns.find_where(turn => habit.agrees_with(turn)) is some(oldest) {
-    _ = @turns.remove(oldest)
-  }
+  if @turns.find_where(turn => habit.is_backed_by(turn)) is some(oldest) { @turns[oldest] = none }
 }

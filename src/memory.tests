@@ -63,6 +63,18 @@ test "doubt wears a habit down, and leaves the others" {
   expect memory.habit_columns() == [40]
 }
 
+test "forgetting newer turns doesn't keep older ones recent" {
+  var memory = Memory(:lead)
+  for column in [50, 50, 40] { memory.turn_at(column) }
+  for _ in 0..6 {
+    expect memory.habit_columns() == [50]
+    memory.turn_at(40)
+    memory.doubt(memory.habits().last() else panic("two turns make a habit"))
+  }
+
+  expect memory.habits().is_empty()
+}
+
 test "a turn is a surprise unless it's near a habit" {
   (column, is_surprised) = each((48, false), (30, true))
   var memory = Memory(:lead)

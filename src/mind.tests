@@ -56,7 +56,7 @@ test "on stops the turn at any point in the warning, but a strong habit comes ba
   var mind = trained(3)
   expect mind.walk(0, called_at) is none
   mind.hear_on()
-  expect mind.walk(called_at, 60) is none and mind.memory.turns.size == 2
+  expect mind.walk(called_at, 60) is none and mind.memory.turns.count(turn => turn is not none) == 2
   expect mind.walk(0, 60) == 50
 }
 

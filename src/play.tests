@@ -1,6 +1,7 @@
 // Whole days, played only through the calls that a player has, and judged only by what shows.
+import arrays
 import ./day { Call, Day, beats_in_day }
-import ./geometry { Cell, Pose, Side, about_turn }
+import ./geometry { Cell, Point, Pose, Side, about_turn }
 import ./layout { Seed }
 
 fn lead(today: Day) -> Pose { today.team.pairs[0].pose }
@@ -57,20 +58,91 @@ test "habits do much of the turning, but cost ground unless the plowman overrule
   expect watched.field.percent_plowed() >= 60 and watched.beats_left > beats_in_day / 5
 }
 
-// What an onlooker has seen of one pair.
-data Witness { head: Side? = none, steps_with_head: Int = 0 }
+data SeenTurn { side: Side, from: Pose }
 
-fn Witness.expect_warning(self, side: Side) { expect @head == side and @steps_with_head >= 6 }
+// What an onlooker has seen of one pair. It may turn unasked where it made `needs` of its last
+// `span` turns.
+data Witness {
+  span: Int,
+  needs: Int,
+  head: Side? = none,
+  steps_with_head: Int = 0,
+  beats_with_head: Int = 0,
+  turning: SeenTurn? = none,
+  turns: List<SeenTurn> = [],
+  unasked_turns: Int = 0,
+}
+
+fn Witness.see_head(edit self, head: Side?) {
+  if head != @head { (@head, @steps_with_head, @beats_with_head) = (head, 0, 0) }
+}
+
+fn Witness.see_step(edit self, from: Pose, to: Pose) {
+  if to.at != from.at { @steps_with_head += 1 }
+  bend = to.heading - from.heading
+  if @turning is some(turn) and bend * turn.side.sign <= 0 {
+    if (from.heading - turn.from.heading).abs() >= 3 { @turns.push(turn) }
+    @turning = none
+  }
+
+  if @turning is none and bend != 0 and from.heading % 3 == 0 {
+    @turning = SeenTurn { side: if bend < 0 { :left } else { :right }, from }
+  }
+}
+
+fn Witness.see_unasked_turn(edit self, side: Side, from: Pose) {
+  expect @head == side and @steps_with_head >= 6 and @beats_with_head > 20
+  recent = @turns.last_items(@span)
+  expect recent.count(turn => turn.side == side and is_abreast(turn.from, from)) >= @needs
+  @unasked_turns += 1
+}
+
+// `trail` is each place where the lead pair has stood, with the latest first. The others follow it,
+// three steps apart.
+data Onlooker { witnesses: [Witness; 4], trail: Deque<Pose> }
+
+fn Onlooker.new(start: Pose) -> Onlooker {
+  var trail = Deque<Pose>()
+  for back in 0..10 {
+    trail.push_back(Pose { ..start, at: start.at.minus(Point { x: 16 * back, y: 0 }) })
+  }
+
+  tempers = [(8, 2), (10, 3), (12, 3), (16, 4)]
+  Onlooker { witnesses: arrays.map(tempers, ((span, needs)) => Witness { span, needs }), trail }
+}
+
+fn Onlooker.watch_beat(edit self, edit today: Day) {
+  before = copy today.team
+  was = [@trail[0], @trail[3], @trail[6], @trail[9]]
+  today.tick()
+  if lead(today).at == was[0].at { @trail[0] = lead(today) } else { @trail.push_front(lead(today)) }
+
+  for i, pair in today.team.pairs {
+    edit witness = @witnesses[i]
+    witness.see_head(before.pairs[i].mind.head())
+    witness.beats_with_head += 1
+    if i == 0 and geometry.side_of(today.team.aim - before.aim) is some(side) {
+      witness.see_unasked_turn(side, was[i])
+    }
+
+    if before.pairs[i].tug is none and pair.tug is some(tug) {
+      witness.see_unasked_turn(tug.side, was[i])
+    }
+
+    if @trail[3 * i] != was[i] { witness.see_step(was[i], @trail[3 * i]) }
+    witness.see_head(pair.mind.head())
+
+    (left, right) = pair.oxen()
+    expect today.field.is_open(left.cell()) and today.field.is_open(right.cell())
+  }
+}
 
 // The plowman works for some beats, and then a stray call is made.
 data Slip { after: u8, call: Call }
 
-test "whatever is called, every unasked turn has its warning and its earlier turns" (
-  seed: Seed,
-  slips: List<Slip>,
-) {
-  var today = Day.new(seed), witnesses = [Witness {}; 4], turns_begun = List<(Side, Pose)>()
-  var slip = 0, since_slip = 0, last_bend = 0, is_noted = false
+fn watch_day(seed: Seed, slips: [Slip]) -> Onlooker {
+  var today = Day.new(seed), slip = 0, since_slip = 0
+  var onlooker = Onlooker(lead(today))
   while not today.is_over() {
     for call in plowman_calls(today, true) { today.call(call) }
     since_slip += 1
@@ -79,41 +151,42 @@ test "whatever is called, every unasked turn has its warning and its earlier tur
       (slip, since_slip) = (slip + 1, 0)
     }
 
-    (before, score) = (today.team, today.field.score)
-    today.tick()
+    score = today.field.score
+    onlooker.watch_beat(edit today)
     expect score <= today.field.score <= score + 8
-
-    from = before.pairs[0].pose
-    if geometry.side_of(today.team.aim - before.aim) is some(side) {
-      witnesses[0].expect_warning(side)
-      expect turns_begun.count(((way, pose)) => way == side and is_abreast(pose, from)) >= 2
-    }
-
-    if lead(today) == from { continue }
-    bend = lead(today).heading - from.heading
-    if bend != last_bend { is_noted = false }
-    if not is_noted and from.heading % 3 == 0 and geometry.side_of(bend) is some(side) {
-      turns_begun.push((side, from))
-      is_noted = true
-    }
-
-    last_bend = bend
-
-    for i, pair in today.team.pairs {
-      edit witness = witnesses[i]
-      if before.pairs[i].tug is none and pair.tug is some(tug) { witness.expect_warning(tug.side) }
-      head = pair.mind.head()
-      witness = Witness {
-        head,
-        steps_with_head: if head == witness.head { witness.steps_with_head + 1 } else { 0 },
-      }
-
-      (left, right) = pair.oxen()
-      expect today.field.is_open(left.cell()) and today.field.is_open(right.cell())
-    }
   }
 
   expect today.field.score + today.field.missed() == Day.new(seed).field.missed()
+  onlooker
+}
+
+test "whatever is called, every unasked turn or tug has its warning and its recent turns" (
+  seed: Seed,
+  slips: List<Slip>,
+) {
+  _ = watch_day(seed, slips)
+}
+
+test "a day with many calls of on leaves no habit that rests on old turns" {
+  waits = [
+    13, 14, 3, 16, 0, 7, 17, 10, 15, 17, 4, 3, 10, 19, 12, 9, 31, 63, 3, 12, 79, 1, 14, 24, 1, 7, 3,
+    14, 9, 17, 4, 3, 17, 16, 16, 13, 13, 15, 11, 5, 9, 8, 60, 15, 4, 17, 14, 10, 30, 2, 11, 8, 88,
+    64, 4, 17, 3, 14, 9, 4, 13, 14, 11, 19, 15, 60, 6, 30, 5, 3, 15, 9, 21, 30, 64, 11, 8, 30, 32,
+    7, 60, 3, 7, 16,
+  ]
+
+  // An o is on, and a w is whoa.
+  calls = "wwwwwwwowwwowwowowwowowoooowwowooowwwowwoowwoowowwooowwoowwoooowwooowoooooowwoooooww"
+  _ = watch_day(3767, List.filled_by(waits.size, i => {
+    Slip { after: u8(waits[i]), call: if calls[i] == 'o' { :on } else { :whoa } }
+  }))
+}
+
+test "the onlooker does get to judge every pair" {
+  days = [1, 2, 3].map(seed => watch_day(seed, []))
+  for pair in 0..4 {
+    expect days.any(seen => seen.witnesses[pair].unasked_turns > 0)
+  }
 }
 
 // Whether two poses face the same way, within five steps of each other along that way.
