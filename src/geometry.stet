@@ -45,6 +45,12 @@ pub data Pose { at: Point, heading: Heading }
 // The length of one step.
 pub const pace = 16
 
+// No step is longer than a pace either way, or shorter than a pace in all.
+pub spec fn Point.is_a_step_from(self, other: Point) -> Bool {
+  (across, down) = ((@x - other.x).abs(), (@y - other.y).abs())
+  across <= pace and down <= pace and across + down >= pace
+}
+
 // Steps at each 15 degrees from east. Those at 15, 45 and 75 add up to (32, 32), so an about-turn
 // brings the team back exactly two rows over.
 table southeast_step(angle: Int) -> Point {
@@ -58,7 +64,7 @@ table southeast_step(angle: Int) -> Point {
 
 // The step that's taken while turning from one heading to another.
 pub fn stride(from: Heading, to: Heading) -> Point {
-  claim -pace <= result.x <= pace and -pace <= result.y <= pace
+  claim result.is_a_step_from(Point { x: 0, y: 0 })
 
   angle = (from + to).floor_mod(24)
   step = southeast_step(angle % 6)

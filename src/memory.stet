@@ -41,6 +41,7 @@ pub type Memory {
   // The turn that the pair is in the middle of.
   pub readonly making: Turn? = none,
 }
+  claim @turns.size <= @temper.span
 
 pub fn Memory.new(temper: Temper) -> Memory { Memory { temper } }
 
@@ -49,11 +50,15 @@ fn Turn.is_backed_by(self, remembered: Turn?) -> Bool {
 }
 
 // The remembered turns that agree with this one.
-pub fn Memory.evidence(self, turn: Turn) -> Size { @turns.count(other => turn.is_backed_by(other)) }
+pub fn Memory.evidence(self, turn: Turn) -> Size {
+  claim result == @turns.count(other => other is some(made) and turn.agrees_with(made))
+
+  @turns.count(other => turn.is_backed_by(other))
+}
 
 // A habit is the latest of enough turns that agree. The oldest habit comes first.
 pub fn Memory.habits(self) -> List<Turn> {
-  claim every habit in result { @evidence(habit) >= 2 }
+  claim every habit in result { @evidence(habit) >= @temper.needs >= 2 }
 
   var habits = List<Turn>()
   for i, remembered in @turns {
@@ -70,6 +75,43 @@ pub fn Memory.is_surprised(self) -> Bool {
   @making is some(turn) and not @habits().any(habit => habit.agrees_with(turn))
 }
 
+// **One turn, one memory.** This is all that a step does to a memory. A turn is added once, at the
+// step that ends it, and each turn before it then moves one place nearer to being forgotten.
+pub spec fn Memory.is_one_step_after(self, before: Memory, from: Pose, to: Heading) -> Bool {
+  bend = to - from.heading
+  if @temper != before.temper { return false }
+  if before.making is some(begun) and bend * begun.side.sign > 0 {
+    return @turns == before.turns
+      and @making is some(turn)
+      and turn == Turn { ..begun, sweep: turn.sweep }
+      and turn.sweep == begun.sweep + bend.abs()
+  }
+
+  keeps_what_ended = if before.making is some(ended) and ended.sweep >= 3 {
+    @turns == before.turns.last_items(@temper.span - 1) + [before.making]
+  } else {
+    @turns == before.turns
+  }
+
+  keeps_what_ended
+    and if @making is some(turn) {
+      turn.place == from.at
+        and geometry.compass(from.heading) == some(turn.facing)
+        and 0 < turn.sweep
+        and turn.sweep == bend * turn.side.sign
+    } else {
+      bend == 0 or geometry.compass(from.heading) is none
+    }
+}
+
+// Whether nothing has changed, except that some turns may have been forgotten.
+pub spec fn Memory.has_only_forgotten(self, before: Memory) -> Bool {
+  @temper == before.temper
+    and @making == before.making
+    and @turns.size == before.turns.size
+    and every i in 0..@turns.size { @turns[i] is none or @turns[i] == before.turns[i] }
+}
+
 // Follows one step of the pair's own. A turn is remembered when it ends, unless it was only a
 // sidestep of less than a quarter.
 pub fn Memory.observe(edit self, from: Pose, to: Heading) {
@@ -79,6 +121,16 @@ pub fn Memory.observe(edit self, from: Pose, to: Heading) {
   claim if @making is some(turn) {
     geometry.side_of(to - from.heading) == some(turn.side)
       and (turn.place == from.at or (old @making is some(begun) and turn.place == begun.place))
+  }
+
+  claim @is_one_step_after(old self, from, to)
+
+  // No step adds more than one piece of evidence, and one in the middle of a turn adds none.
+  spec ends_turn = (old @making) is some(begun) and (to - from.heading) * begun.side.sign <= 0
+  claim every remembered in @turns {
+    if remembered is some(turn) {
+      @evidence(turn) <= (old self).evidence(turn) + if ends_turn { 1 } else { 0 }
+    }
   }
 
   bend = to - from.heading
@@ -99,7 +151,7 @@ pub fn Memory.observe(edit self, from: Pose, to: Heading) {
 
 // Weakens a habit, by forgetting the oldest turn that it rests on.
 pub fn Memory.doubt(edit self, habit: Turn) {
-  claim every turn in @turns { turn is none or (old @turns).has(turn) }
+  claim @has_only_forgotten(old self)
 
   if @turns.find_where(turn => habit.is_backed_by(turn)) is some(oldest) { @turns[oldest] = none }
 }

@@ -15,9 +15,11 @@ pub type Urge = calm | warning(Warning) | heeding(Size)
 
 pub type Mind { pub readonly memory: Memory, pub readonly urge: Urge = :calm }
   claim if @urge is :warning(warning) {
-    @memory.evidence(warning.habit) >= 2
+    @memory.evidence(warning.habit) >= @memory.temper.needs
+      and @memory.making is none
       and least_warning <= warning.steps_shown + warning.steps_left <= usual_warning
   }
+  claim every method except [observe] { @memory.has_only_forgotten(old @memory) }
 
 pub fn Mind.new(temper: Temper) -> Mind { Mind { memory: Memory(temper) } }
 
@@ -27,12 +29,12 @@ pub fn Mind.head(self) -> Side? {
 }
 
 // **Evidence and warning.** This is what has to be true before a pair turns unasked. Its heads have
-// been swung that way for six steps, and it remembers two turns that way near one place.
+// been swung that way for six steps, and it remembers enough turns that way near one place.
 pub spec fn Mind.may_turn(self, side: Side) -> Bool {
   @head() == some(side)
     and @urge is :warning(warning)
     and warning.steps_shown >= 6
-    and @memory.evidence(warning.habit) >= 2
+    and @memory.evidence(warning.habit) >= @memory.temper.needs >= 2
 }
 
 // Returns the habit that the pair acts on now, if its warning has run out.
@@ -48,6 +50,8 @@ pub fn Mind.act(edit self) -> Turn? {
 
 // Follows one step of the pair's own.
 pub fn Mind.observe(edit self, from: Pose, to: Pose) {
+  claim @memory.is_one_step_after(old @memory, from, to.heading)
+
   // A warning is counted from its start, a step at a time, and never changes its side.
   claim if @urge is :warning(now) {
     now.steps_shown == 0
@@ -80,7 +84,7 @@ pub fn Mind.observe(edit self, from: Pose, to: Pose) {
 
 fn look_ahead(memory: Memory, pose: Pose) -> Urge {
   claim if result is :warning(warning) {
-    memory.evidence(warning.habit) >= 2
+    memory.evidence(warning.habit) >= memory.temper.needs
       and warning.steps_shown == 0
       and least_warning <= warning.steps_left <= usual_warning
   }

@@ -54,7 +54,14 @@ pub type Team {
   claim every i in 0..pair_count {
     @pairs[i].pose.heading == @track[i * spacing].heading or (i > 0 and @pairs[i].tug is not none)
   }
-  claim every i in 1..track_size { @track[i].at.is_within(pace, @track[i - 1].at) }
+  claim every i in 1..track_size { @track[i].at.is_a_step_from(@track[i - 1].at) }
+  claim every i in 0..pair_count { Int(@pairs[i].mind.memory.temper) == i }
+  // Only a step teaches a pair anything.
+  claim every pub method except [step] {
+    @track == old @track and every i in 0..pair_count {
+      @pairs[i].mind.memory.has_only_forgotten((old @pairs)[i].mind.memory)
+    }
+  }
 
 // A team that stands in a line, facing east.
 pub fn Team.new(plow: Point) -> Team {
@@ -100,6 +107,15 @@ fn has_room(land: Field, at: Point) -> Bool {
 // otherwise balks.
 pub type Progress = walked | shuffled | balked
 
+// Whether a pair has learned from its own move along the track, once, and from nothing else.
+spec fn Pair.has_learned_from(self, before: Pair, from: Pose, to: Pose) -> Bool {
+  if to == from {
+    @mind.memory == before.mind.memory
+  } else {
+    @mind.memory.is_one_step_after(before.mind.memory, from, to.heading)
+  }
+}
+
 pub fn Team.step(edit self, land: Field) -> Progress {
   // **No turn without cause.** Apart from a call, only a pair that may turn unasked changes the
   // team's aim or starts a tug. The lead pair only ever turns toward that aim.
@@ -111,6 +127,9 @@ pub fn Team.step(edit self, land: Field) -> Progress {
   }
 
   claim @track[0].heading == (old @track)[0].heading + (@aim - (old @track)[0].heading).sign()
+  claim every i in 0..pair_count {
+    @pairs[i].has_learned_from((old @pairs)[i], (old @track)[i * spacing], @track[i * spacing])
+  }
 
   lead = @track[0]
   if @aim == lead.heading { @let_lead_choose() }
@@ -148,6 +167,10 @@ pub fn Team.step(edit self, land: Field) -> Progress {
 
     invariant every j in 1..i {
       @pairs[j].pose.at.is_within(chain_length, @pairs[j - 1].pose.at)
+    }
+
+    invariant every j in 0..i {
+      @pairs[j].has_learned_from((old @pairs)[j], track_was[j * spacing], @track[j * spacing])
     }
 
     (from, to) = (track_was[i * spacing], @track[i * spacing])
