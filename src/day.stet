@@ -44,6 +44,14 @@ pub fn Day.unyoke(edit self) { @beats_left = 0 }
 
 // Every call but whoa also gets a standing team moving.
 pub fn Day.call(edit self, call: Call) {
+  claim match call {
+    :turn(side) => @team.has_obeyed(old @team, side)
+    :on => @team.aim == (old @team).aim and every pair in @team.pairs { pair.mind.head() is none }
+    :whoa => @team == old @team
+  }
+
+  claim (@gait is :walking | :snagged) == (call is not :whoa)
+
   match call {
     :turn(side) => @team.call_turn(side)
     :on => @team.call_on()
@@ -60,6 +68,11 @@ pub fn Day.call(edit self, call: Call) {
 pub fn Day.tick(edit self) {
   claim if not (old self).is_over() and old @gait is not :at_gate {
     @beats_left == old @beats_left - 1
+  }
+
+  // A team that has stopped does nothing until it's called.
+  claim if not (old @gait is :walking | :snagged) {
+    @team == old @team and @field == old @field and @gait == old @gait
   }
 
   if @is_over() or @gait is :at_gate { return }

@@ -33,6 +33,20 @@ test "whoa stops the team but not the sun, and any other call starts it again" {
   expect today.team.plow != stood.plow
 }
 
+test "whoa in the middle of a turn only puts it off" {
+  (side, rows_south) = each((Side.left, -1), (Side.right, 1))
+  var today = Day { field: Field(_ => :sod), team: Team.new(Point { x: 104, y: 640 }) }
+  today.call(:turn(side))
+  today.wait(each(0..9))
+  today.call(:whoa)
+  today.wait(20)
+  today.call(:on)
+  today.wait(30)
+  lead = today.team.pairs[0].pose
+  expect geometry.forward(lead.heading) == Point { x: 0, y: 16 * rows_south }
+  expect (lead.at.y - 640).sign() == rows_south
+}
+
 test "a team that's left alone balks at the hedge until sunset" {
   var today = Day.new(1)
   today.call(:on)

@@ -30,6 +30,8 @@ pub table Side | sign: Int {
 
 // The side that a change of heading turns to, or none if there's no change.
 pub fn side_of(bend: Int) -> Side? {
+  claim if result is some(side) { bend * side.sign > 0 } else { bend == 0 }
+
   if bend < 0 { :left } else if bend > 0 { :right } else { none }
 }
 
@@ -81,6 +83,16 @@ pub fn forward(heading: Heading) -> Point { stride(heading, heading) }
 
 // One step to the side.
 pub fn sideways(heading: Heading, side: Side) -> Point {
+  // Left and right are the oxen's own. If they face east, north is on their left.
+  claim if forward(heading) returns ahead {
+    match side {
+      :left => result.x == ahead.y and result.y == -ahead.x
+      :right => result.x == -ahead.y and result.y == ahead.x
+    }
+  } by {
+    cases heading.floor_mod(12)
+  }
+
   forward(heading + side.sign * quarter_turn)
 }
 

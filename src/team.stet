@@ -56,6 +56,12 @@ pub type Team {
   }
   claim every i in 1..track_size { @track[i].at.is_a_step_from(@track[i - 1].at) }
   claim every i in 0..pair_count { Int(@pairs[i].mind.memory.temper) == i }
+  claim @pairs[0].pose == @track[0]
+  // The team aims along a row or a column, and never more than an about-turn round.
+  claim @aim.floor_mod(quarter_turn) == 0 and @last_straight.floor_mod(quarter_turn) == 0
+  claim (@aim - @last_straight).abs() <= about_turn
+  claim (@track[0].heading - @last_straight).abs() < about_turn
+  claim @pairs[0].mind.head() is none or @track[0].heading == @last_straight
   // Only a step teaches a pair anything.
   claim every pub method except [step] {
     @track == old @track and every i in 0..pair_count {
@@ -80,9 +86,22 @@ pub fn Team.new(plow: Point) -> Team {
   Team { pairs, plow, track, aim: 0, last_straight: 0 }
 }
 
+// **A call is obeyed.** It moves the aim a quarter turn to its side. The one exception is a team
+// that's still in the middle of an about-turn to that side, which carries on with it.
+pub spec fn Team.has_obeyed(self, before: Team, side: Side) -> Bool {
+  @pairs == before.pairs
+    and if before.aim - before.last_straight == side.sign * 6 {
+      @aim == before.aim and (@aim - @pairs[0].pose.heading) * side.sign > 0
+    } else {
+      @aim == before.aim + side.sign * 3
+    }
+}
+
 // Asks for a quarter turn. Calls add up, but never to more than an about-turn, so that a key that's
 // held down doesn't send the team round in circles.
 pub fn Team.call_turn(edit self, side: Side) {
+  claim @has_obeyed(old self, side)
+
   aim = @aim + side.sign * quarter_turn
   if (aim - @last_straight).abs() <= about_turn { @aim = aim }
 }
@@ -186,6 +205,8 @@ pub fn Team.step(edit self, land: Field) -> Progress {
 
 // While it has no call to answer, the lead pair may turn the whole team out of habit.
 fn Team.let_lead_choose(edit self) {
+  proved require @aim == @track[0].heading
+
   @is_turning_unasked = false
   habit = @pairs[0].mind.act() else return
   @aim += habit.side.sign * if habit.is_about() { about_turn } else { quarter_turn }
