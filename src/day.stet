@@ -2,11 +2,13 @@
 import ./field { Field, Grain }
 import ./geometry { Cell, Point, Side }
 import ./layout { Seed }
-import ./team { Team }
+import ./team { PairIndex, Team, pair_count }
 
 // The game's clock ticks in beats.
 pub const beat = 50ms
 pub const beats_in_day = 4200
+
+claim beat * 20 == 1s
 
 const beats_per_step = 3
 const beats_per_shuffle = 10
@@ -32,8 +34,46 @@ pub type Day {
   claim every method { @beats_left <= old @beats_left }
   claim every method { old @gait is :at_gate or @gait is not :at_gate }
   claim every method { old @beats_left > 0 or @field == old @field }
+  // Only the clock moves the team. No call hurries the next step, or adds to a warning.
+  claim every pub method except [tick] { @beats_to_next_step == old @beats_to_next_step }
+  claim every pub method except [tick] {
+    every i in 0..pair_count {
+      @team.pairs[i].pose == (old @team).pairs[i].pose
+        and @team.pairs[i].tug == (old @team).pairs[i].tug
+        and @has_warned_at_most(0, old self, i)
+    }
+  }
+
+// A pair's heads have been swung for at least this many beats. Each step that it has counted took
+// three, and it may be partway through another.
+spec fn Day.beats_warned(self, pair: PairIndex) -> Int {
+  if @team.pairs[pair].mind.urge is :warning(warning) {
+    3 * warning.steps_shown + max(0, 3 - @beats_to_next_step)
+  } else {
+    0
+  }
+}
+
+// This ties `beats_warned` to the clock. It grows no faster than beats pass, and only while the
+// heads stay swung to one side.
+spec fn Day.has_warned_at_most(self, beats: Int, since: Day, pair: PairIndex) -> Bool {
+  @beats_warned(pair) == 0
+    or (@team.pairs[pair].mind.head() == since.team.pairs[pair].mind.head()
+      and @beats_warned(pair) <= since.beats_warned(pair) + beats)
+}
+
+// **Time to call on.** A pair may turn unasked only once it has warned of that for a full second.
+spec fn Day.may_turn(self, pair: PairIndex, side: Side) -> Bool {
+  @team.pairs[pair].mind.may_turn(side) and @beats_warned(pair) >= 20
+}
 
 pub fn Day.new(seed: Seed) -> Day {
+  claim every pair in result.team.pairs {
+    pair.mind.head() is none
+      and pair.mind.memory.turns.is_empty()
+      and pair.mind.memory.making is none
+  }
+
   Day { field: layout.crooked_field(seed), team: Team.new(gate) }
 }
 
@@ -73,6 +113,25 @@ pub fn Day.tick(edit self) {
   // A team that has stopped does nothing until it's called.
   claim if not (old @gait is :walking | :snagged) {
     @team == old @team and @field == old @field and @gait == old @gait
+  }
+
+  // **A step takes time.** The team waits for the last one to end, and each takes three beats or
+  // more.
+  claim if old @beats_to_next_step > 1 {
+    @team == old @team and @beats_to_next_step >= old @beats_to_next_step - 1
+  }
+
+  claim if @team.pairs[0].pose != (old @team).pairs[0].pose { @beats_to_next_step >= 3 }
+  claim every i in 0..pair_count { @has_warned_at_most(1, old self, i) }
+
+  claim if geometry.side_of(@team.aim - (old @team).aim) is some(side) {
+    (old self).may_turn(0, side)
+  }
+
+  claim every i in 0..pair_count {
+    if (old @team).pairs[i].tug is none and @team.pairs[i].tug is some(tug) {
+      (old self).may_turn(i, tug.side)
+    }
   }
 
   if @is_over() or @gait is :at_gate { return }

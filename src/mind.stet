@@ -48,17 +48,19 @@ pub fn Mind.act(edit self) -> Turn? {
   habit
 }
 
+// A warning is counted from its start, a step at a time, and never changes its side.
+pub spec fn Mind.has_counted_one_step(self, before: Mind) -> Bool {
+  :warning(now) = @urge else return true
+  now.steps_shown == 0
+    or (before.urge is :warning(was)
+      and now.habit == was.habit
+      and now.steps_shown <= was.steps_shown + 1)
+}
+
 // Follows one step of the pair's own.
 pub fn Mind.observe(edit self, from: Pose, to: Pose) {
   claim @memory.is_one_step_after(old @memory, from, to.heading)
-
-  // A warning is counted from its start, a step at a time, and never changes its side.
-  claim if @urge is :warning(now) {
-    now.steps_shown == 0
-      or (old @urge is :warning(before)
-        and now.habit == before.habit
-        and now.steps_shown <= before.steps_shown + 1)
-  }
+  claim @has_counted_one_step(old self)
 
   if @urge is :warning(warning) and to.heading == from.heading {
     if warning.steps_left > 0 {

@@ -8,6 +8,8 @@ import ./mind { Mind }
 
 pub const pair_count = 4
 
+pub type PairIndex = Int where 0 <= it < pair_count
+
 // The number of steps from one pair to the next.
 const spacing = 3
 const track_size = 10
@@ -150,6 +152,20 @@ pub fn Team.step(edit self, land: Field) -> Progress {
     @pairs[i].has_learned_from((old @pairs)[i], (old @track)[i * spacing], @track[i * spacing])
   }
 
+  // **A step of warning is a step walked.** Unless the whole track moves on, no warning grows.
+  claim every i in 0..pair_count {
+    if result is :walked {
+      @track[i * spacing].at.is_a_step_from((old @track)[i * spacing].at)
+        and @pairs[i].mind.has_counted_one_step((old @pairs)[i].mind)
+    } else {
+      @pairs[i].pose.at == (old @pairs)[i].pose.at
+        and (@pairs[i].mind.head() is none or @pairs[i].mind.urge == (old @pairs)[i].mind.urge)
+    }
+  }
+
+  // A team that has a turn to make never balks.
+  claim if result is :balked { @track == old @track and @aim == @track[0].heading }
+
   lead = @track[0]
   if @aim == lead.heading { @let_lead_choose() }
 
@@ -191,6 +207,8 @@ pub fn Team.step(edit self, land: Field) -> Progress {
     invariant every j in 0..i {
       @pairs[j].has_learned_from((old @pairs)[j], track_was[j * spacing], @track[j * spacing])
     }
+
+    invariant every j in 0..i { @pairs[j].mind.has_counted_one_step((old @pairs)[j].mind) }
 
     (from, to) = (track_was[i * spacing], @track[i * spacing])
     @pairs[i].update_tug(geometry.side_of(@aim - from.heading))
