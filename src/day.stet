@@ -30,6 +30,9 @@ pub type Day {
   // How much longer the last step takes.
   beats_to_next_step: Size = 0,
 }
+  claim @team.fits_in(@field)
+  // A furrow stays a furrow, so it can't score again, and hedges and trees stay as they are.
+  claim every method { @field.is_only_plowed_since(old @field) }
   // Nothing puts the sun back or makes it wait again, and nothing is plowed once it has set.
   claim every method { @beats_left <= old @beats_left }
   claim every method { old @gait is :at_gate or @gait is not :at_gate }
@@ -43,6 +46,14 @@ pub type Day {
         and @has_warned_at_most(0, old self, i)
     }
   }
+
+// **No ox is ever in a hedge or a tree.**
+pub proof fn oxen_stand_on_open_ground(today: Day, pair: PairIndex) {
+  claim if today.team.pairs[pair].oxen() returns oxen {
+    today.field.at(oxen.0.cell()) is :sod | :furrow(_)
+      and today.field.at(oxen.1.cell()) is :sod | :furrow(_)
+  }
+}
 
 // A pair's heads have been swung for at least this many beats. Each step that it has counted took
 // three, and it may be partway through another.
@@ -161,6 +172,8 @@ fn Day.step(edit self) {
 
 // The plow turns a square of ground, which is four columns by two rows.
 fn cut(edit land: Field, plow: Point, motion: Point) {
+  claim land.is_only_plowed_since(old land)
+
   corner = plow.minus(Point { x: 24, y: 16 }).cell()
   for south in 0..2 {
     for east in 0..4 {

@@ -15,6 +15,10 @@ pub type Field { cells: List<Ground>, pub readonly score: Size }
   claim @score == @cells.count(ground => ground is :furrow(_))
 
 pub fn Field.new(ground_at: fn(Cell) -> Ground) -> Field {
+  claim every cell: Cell {
+    if 0 <= cell.column < columns and 0 <= cell.row < rows { result.at(cell) == ground_at(cell) }
+  }
+
   cells = List.filled_by(columns * rows, index => {
     ground_at(Cell { column: index % columns, row: index / columns })
   })
@@ -37,12 +41,26 @@ pub fn Field.at(self, cell: Cell) -> Ground {
 
 pub fn Field.is_open(self, cell: Cell) -> Bool { @at(cell) is :sod | :furrow(_) }
 
+// Whether there's no hedge or tree in a block of cells, including its edges.
+pub spec fn Field.is_open_between(self, west: Int, east: Int, north: Int, south: Int) -> Bool {
+  every cell: Cell {
+    if west <= cell.column <= east and north <= cell.row <= south { @at(cell) is :sod | :furrow(_) }
+  }
+}
+
 // The number of cells that could be plowed, and haven't been.
 pub fn Field.missed(self) -> Size { @cells.count(ground => ground is :sod) }
 
 // The share of the open ground that's plowed, rounded down.
 pub fn Field.percent_plowed(self) -> Int {
   if @score == 0 { 0 } else { 100 * @score / (@score + @missed()) }
+}
+
+pub spec fn Field.is_only_plowed_since(self, before: Field) -> Bool {
+  every cell: Cell {
+    @at(cell) == before.at(cell)
+      or (before.at(cell) is :sod | :furrow(_) and @at(cell) is :furrow(_))
+  }
 }
 
 // Plowing a furrow again only changes the way that it runs.

@@ -15,6 +15,9 @@ pub type Seed = Int where 1 <= it <= field_count
 data Bend { row: Int, depth: Int }
 
 pub fn crooked_field(seed: Seed) -> Field {
+  // There's always room for the team at the gate.
+  claim result.is_open_between(8, 19, 1, 2)
+
   var rng = random.new(seed)
   narrows_in_east = rng.chance(0.5)
   (deep, shallow) = (rng.between(11, 15), rng.between(4, 7))

@@ -3,7 +3,9 @@
 // The lead pair picks the way and the others walk in its track. The plow is only dragged, so it
 // cuts every corner.
 import ./field { Field }
-import ./geometry { Cell, Heading, Point, Pose, Side, about_turn, pace, quarter_turn }
+import ./geometry {
+  Cell, Heading, Point, Pose, Side, about_turn, cell_height, cell_width, pace, quarter_turn,
+}
 import ./mind { Mind }
 
 pub const pair_count = 4
@@ -32,6 +34,7 @@ pub fn Pair.oxen(self) -> (Point, Point) {
   claim result.0.cell() != result.1.cell()
   claim (result.0.cell().column - result.1.cell().column).abs() <= 2
   claim (result.0.cell().row - result.1.cell().row).abs() <= 1
+  claim result.0.is_within(pace, @pose.at) and result.1.is_within(pace, @pose.at)
 
   half_yoke = geometry.sideways(@pose.heading, :right)
   (@pose.at.minus(half_yoke), @pose.at.plus(half_yoke))
@@ -52,6 +55,8 @@ pub type Team {
 }
   // **The chain holds.** Each pair is within five columns and two and a half rows of the one ahead.
   claim every i in 1..pair_count { @pairs[i].pose.at.is_within(80, @pairs[i - 1].pose.at) }
+  // **The plow follows.** It's within four columns and two rows of the last pair.
+  claim @plow.is_within(64, @pairs[pair_count - 1].pose.at)
   // A pair faces along the lead pair's track, unless it's tugging.
   claim every i in 0..pair_count {
     @pairs[i].pose.heading == @track[i * spacing].heading or (i > 0 and @pairs[i].tug is not none)
@@ -71,8 +76,18 @@ pub type Team {
     }
   }
 
+// Whether every pair and all of its track are due east of the plow, by four to thirteen columns.
+pub spec fn Team.is_lined_up_from(self, plow: Point) -> Bool {
+  (every i in 0..pair_count { @pairs[i].pose == @track[i * spacing] })
+    and every i in 0..track_size {
+      @track[i].at.y == plow.y and 64 <= @track[i].at.x - plow.x <= 208
+    }
+}
+
 // A team that stands in a line, facing east.
 pub fn Team.new(plow: Point) -> Team {
+  claim result.is_lined_up_from(plow)
+
   var track = [Pose { at: plow, heading: 0 }; track_size]
   for i in 0..track_size {
     track[i].at.x += plow_chain_length + (track_size - 1 - i) * pace
@@ -116,8 +131,26 @@ pub fn Team.call_on(edit self) {
   for i in 0..pair_count { @pairs[i].mind.hear_on() }
 }
 
+// Whether all the ground within a pace of a point is open.
+pub spec fn is_open_around(land: Field, at: Point) -> Bool {
+  land.is_open_between(
+    (at.x - pace).floor_div(cell_width),
+    (at.x + pace).floor_div(cell_width),
+    (at.y - pace).floor_div(cell_height),
+    (at.y + pace).floor_div(cell_height),
+  )
+}
+
+// Whether each pair has room where it stands, and on the track that it has yet to follow.
+pub spec fn Team.fits_in(self, land: Field) -> Bool {
+  (every i in 0..pair_count { is_open_around(land, @pairs[i].pose.at) })
+    and every i in 0..track_size { is_open_around(land, @track[i].at) }
+}
+
 // Whether a pair can stand here, whichever way it faces.
 fn has_room(land: Field, at: Point) -> Bool {
+  claim result == is_open_around(land, at)
+
   corner = at.minus(Point { x: pace, y: pace }).cell()
   [0, 1, 2].all(east => [0, 1].all(south => {
     land.is_open(Cell { column: corner.column + east, row: corner.row + south })
@@ -165,6 +198,7 @@ pub fn Team.step(edit self, land: Field) -> Progress {
 
   // A team that has a turn to make never balks.
   claim if result is :balked { @track == old @track and @aim == @track[0].heading }
+  claim if (old self).fits_in(land) { @fits_in(land) }
 
   lead = @track[0]
   if @aim == lead.heading { @let_lead_choose() }
@@ -209,6 +243,10 @@ pub fn Team.step(edit self, land: Field) -> Progress {
     }
 
     invariant every j in 0..i { @pairs[j].mind.has_counted_one_step((old @pairs)[j].mind) }
+
+    invariant if (old self).fits_in(land) {
+      every j in 0..i { is_open_around(land, @pairs[j].pose.at) }
+    }
 
     (from, to) = (track_was[i * spacing], @track[i * spacing])
     @pairs[i].update_tug(geometry.side_of(@aim - from.heading))
@@ -260,8 +298,13 @@ fn Pair.take_place(edit self, land: Field, on_track: Pose, ahead: Point, haul: P
 
 // The plow lies still while its chain is slack, and otherwise slides straight toward the hitch.
 fn dragged(plow: Point, hitch: Point) -> Point {
+  claim result.is_within(64, hitch)
+
   chain = hitch.minus(plow)
   length = (chain.x * chain.x + chain.y * chain.y).isqrt()
+
+  // So scaling the chain down can't leave either part of it too long.
+  prove -length <= chain.x <= length and -length <= chain.y <= length
   if length <= plow_chain_length { return plow }
   hitch.minus(Point {
     x: chain.x * plow_chain_length / length,
