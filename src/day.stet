@@ -75,7 +75,7 @@ spec fn Day.has_warned_at_most(self, beats: Int, since: Day, pair: PairIndex) ->
 
 // **Time to call on.** A pair may turn unasked only once it has warned of that for a full second.
 spec fn Day.may_turn(self, pair: PairIndex, side: Side) -> Bool {
-  @team.pairs[pair].mind.may_turn(side) and @beats_warned(pair) >= 20
+  @team.may_turn(pair, side) and @beats_warned(pair) >= 20
 }
 
 pub fn Day.new(seed: Seed) -> Day {

@@ -67,6 +67,9 @@ table southeast_step(angle: Int) -> Point {
 // The step that's taken while turning from one heading to another.
 pub fn stride(from: Heading, to: Heading) -> Point {
   claim result.is_a_step_from(Point { x: 0, y: 0 })
+  claim if compass(from) is some(facing) and (to - from).abs() <= 1 {
+    facing.exact_distance(Point { x: 0, y: 0 }, result) == pace
+  }
 
   angle = (from + to).floor_mod(24)
   step = southeast_step(angle % 6)
@@ -110,7 +113,14 @@ pub fn compass(heading: Heading) -> Compass? {
 }
 
 // How far one point is beyond another in this direction, wherever it is to the side.
+pub spec fn Compass.exact_distance(self, from: Point, to: Point) -> Int {
+  along = if self is :east | :west { to.x - from.x } else { to.y - from.y }
+  if self is :east | :south { along } else { -along }
+}
+
 pub fn Compass.distance(self, from: Point, to: Point) -> Int {
+  claim result == @exact_distance(from, to)
+
   match self {
     :east => to.x - from.x
     :south => to.y - from.y

@@ -37,6 +37,16 @@ pub spec fn Mind.may_turn(self, side: Side) -> Bool {
     and @memory.evidence(warning.habit) >= @memory.temper.needs >= 2
 }
 
+// Whether a pair that warns is facing its habit's place, with as many steps to go as it thinks.
+// Once the warning has run out, it may be `steps_late` past that place.
+pub spec fn Mind.is_on_course(self, pose: Pose, steps_late: Int) -> Bool {
+  :warning(warning) = @urge else return true
+  to_go = warning.habit.facing.exact_distance(pose.at, warning.habit.place)
+  least = if warning.steps_left == 0 { -steps_late } else { warning.steps_left }
+  geometry.compass(pose.heading) == some(warning.habit.facing)
+    and least * pace <= to_go < (warning.steps_left + 1) * pace
+}
+
 // Returns the habit that the pair acts on now, if its warning has run out.
 pub fn Mind.act(edit self) -> Turn? {
   claim if result is some(habit) { (old self).may_turn(habit.side) }

@@ -40,6 +40,18 @@ pub fn Pair.oxen(self) -> (Point, Point) {
   (@pose.at.minus(half_yoke), @pose.at.plus(half_yoke))
 }
 
+// A pair can't act on a warning while it's still tugging, which may make it one step late.
+spec fn Pair.is_on_course(self, on_track: Pose) -> Bool {
+  tug = @tug else return @mind.is_on_course(on_track, 1)
+  @mind.is_on_course(on_track, 0)
+    and tug.stage < tug_stages.size
+    and if @mind.urge is :warning(warning) {
+      tug.stage + warning.steps_left >= tug_stages.size - 1
+    } else {
+      true
+    }
+}
+
 pub type Team {
   // The lead pair comes first.
   pub readonly pairs: [Pair; pair_count],
@@ -69,12 +81,29 @@ pub type Team {
   claim (@aim - @last_straight).abs() <= about_turn
   claim (@track[0].heading - @last_straight).abs() < about_turn
   claim @pairs[0].mind.head() is none or @track[0].heading == @last_straight
+  claim every i in 1..track_size {
+    if geometry.compass(@track[i].heading) is some(facing) {
+      facing.exact_distance(@track[i].at, @track[i - 1].at) == pace
+    }
+  }
+  claim every i in 0..pair_count { @pairs[i].is_on_course(@track[i * spacing]) }
+  claim @pairs[0].tug is none
   // Only a step teaches a pair anything.
   claim every pub method except [step] {
     @track == old @track and every i in 0..pair_count {
       @pairs[i].mind.memory.has_only_forgotten((old @pairs)[i].mind.memory)
     }
   }
+
+// **Only where it has turned before.** A pair may turn unasked when it has warned of a habit, and
+// the track has brought it within a step of that habit's place, facing the same way.
+pub spec fn Team.may_turn(self, pair: PairIndex, side: Side) -> Bool {
+  on_track = @track[pair * spacing]
+  @pairs[pair].mind.may_turn(side)
+    and @pairs[pair].mind.urge is :warning(warning)
+    and geometry.compass(on_track.heading) == some(warning.habit.facing)
+    and warning.habit.facing.exact_distance(on_track.at, warning.habit.place).abs() <= 16
+}
 
 // Whether every pair and all of its track are due east of the plow, by four to thirteen columns.
 pub spec fn Team.is_lined_up_from(self, plow: Point) -> Bool {
@@ -173,10 +202,17 @@ spec fn Pair.has_learned_from(self, before: Pair, from: Pose, to: Pose) -> Bool 
 pub fn Team.step(edit self, land: Field) -> Progress {
   // **No turn without cause.** Apart from a call, only a pair that may turn unasked changes the
   // team's aim or starts a tug. The lead pair only ever turns toward that aim.
-  claim if geometry.side_of(@aim - old @aim) is some(side) { (old @pairs)[0].mind.may_turn(side) }
+  claim if geometry.side_of(@aim - old @aim) is some(side) { (old self).may_turn(0, side) }
   claim every i in 0..pair_count {
     if (old @pairs)[i].tug is none and @pairs[i].tug is some(tug) {
-      (old @pairs)[i].mind.may_turn(tug.side)
+      (old self).may_turn(i, tug.side)
+    }
+  }
+
+  // A tug keeps its side, and runs out.
+  claim every i in 0..pair_count {
+    if (old @pairs)[i].tug is some(was) and @pairs[i].tug is some(tug) {
+      tug.side == was.side and tug.stage == was.stage + if result is :walked { 1 } else { 0 }
     }
   }
 
@@ -226,7 +262,7 @@ pub fn Team.step(edit self, land: Field) -> Progress {
     invariant every j in 1..pair_count { j < i or @pairs[j] == (old @pairs)[j] }
     invariant every j in 0..i {
       if (old @pairs)[j].tug is none and @pairs[j].tug is some(tug) {
-        (old @pairs)[j].mind.may_turn(tug.side)
+        (old self).may_turn(j, tug.side)
       }
     }
 
@@ -246,6 +282,14 @@ pub fn Team.step(edit self, land: Field) -> Progress {
 
     invariant if (old self).fits_in(land) {
       every j in 0..i { is_open_around(land, @pairs[j].pose.at) }
+    }
+
+    invariant every j in 0..i { @pairs[j].is_on_course(@track[j * spacing]) }
+
+    invariant every j in 0..i {
+      if (old @pairs)[j].tug is some(was) and @pairs[j].tug is some(tug) {
+        tug.side == was.side and tug.stage == was.stage + 1
+      }
     }
 
     (from, to) = (track_was[i * spacing], @track[i * spacing])
