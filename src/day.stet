@@ -79,11 +79,7 @@ spec fn Day.may_turn(self, pair: PairIndex, side: Side) -> Bool {
 }
 
 pub fn Day.new(seed: Seed) -> Day {
-  claim every pair in result.team.pairs {
-    pair.mind.head() is none
-      and pair.mind.memory.turns.is_empty()
-      and pair.mind.memory.making is none
-  }
+  claim every pair in result.team.pairs { pair.mind.is_untrained() }
 
   Day { field: layout.crooked_field(seed), team: Team.new(gate) }
 }

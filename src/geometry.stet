@@ -53,6 +53,16 @@ pub spec fn Point.is_a_step_from(self, other: Point) -> Bool {
   across <= pace and down <= pace and across + down >= pace
 }
 
+// Whether one step from this pose could end at that point.
+pub spec fn Pose.leads_to(self, next: Point) -> Bool {
+  next.is_a_step_from(@at)
+    and if compass(@heading) is some(facing) {
+      facing.exact_distance(@at, next) == pace
+    } else {
+      true
+    }
+}
+
 // Steps at each 15 degrees from east. Those at 15, 45 and 75 add up to (32, 32), so an about-turn
 // brings the team back exactly two rows over.
 table southeast_step(angle: Int) -> Point {

@@ -23,6 +23,10 @@ pub type Mind { pub readonly memory: Memory, pub readonly urge: Urge = :calm }
 
 pub fn Mind.new(temper: Temper) -> Mind { Mind { memory: Memory(temper) } }
 
+pub spec fn Mind.is_untrained(self) -> Bool {
+  @urge is :calm and @memory.turns.is_empty() and @memory.making is none
+}
+
 // The side that the pair's heads are swung to.
 pub fn Mind.head(self) -> Side? {
   if @urge is :warning(warning) { warning.habit.side } else { none }

@@ -73,21 +73,17 @@ pub type Team {
   claim every i in 0..pair_count {
     @pairs[i].pose.heading == @track[i * spacing].heading or (i > 0 and @pairs[i].tug is not none)
   }
-  claim every i in 1..track_size { @track[i].at.is_a_step_from(@track[i - 1].at) }
-  claim every i in 0..pair_count { Int(@pairs[i].mind.memory.temper) == i }
-  claim @pairs[0].pose == @track[0]
+  claim @pairs[0].pose == @track[0] and @pairs[0].tug is none
+  // The track is made of steps, and one that sets off along a row or a column goes a full pace.
+  claim every i in 1..track_size { @track[i].leads_to(@track[i - 1].at) }
   // The team aims along a row or a column, and never more than an about-turn round.
   claim @aim.floor_mod(quarter_turn) == 0 and @last_straight.floor_mod(quarter_turn) == 0
   claim (@aim - @last_straight).abs() <= about_turn
   claim (@track[0].heading - @last_straight).abs() < about_turn
   claim @pairs[0].mind.head() is none or @track[0].heading == @last_straight
-  claim every i in 1..track_size {
-    if geometry.compass(@track[i].heading) is some(facing) {
-      facing.exact_distance(@track[i].at, @track[i - 1].at) == pace
-    }
-  }
+  // Each pair has its own temper, and counts down to the place that it warns of.
+  claim every i in 0..pair_count { Int(@pairs[i].mind.memory.temper) == i }
   claim every i in 0..pair_count { @pairs[i].is_on_course(@track[i * spacing]) }
-  claim @pairs[0].tug is none
   // Only a step teaches a pair anything.
   claim every pub method except [step] {
     @track == old @track and every i in 0..pair_count {
@@ -97,12 +93,15 @@ pub type Team {
 
 // **Only where it has turned before.** A pair may turn unasked when it has warned of a habit, and
 // the track has brought it within a step of that habit's place, facing the same way.
-pub spec fn Team.may_turn(self, pair: PairIndex, side: Side) -> Bool {
-  on_track = @track[pair * spacing]
-  @pairs[pair].mind.may_turn(side)
-    and @pairs[pair].mind.urge is :warning(warning)
+pub spec fn Pair.may_turn(self, on_track: Pose, side: Side) -> Bool {
+  @mind.may_turn(side)
+    and @mind.urge is :warning(warning)
     and geometry.compass(on_track.heading) == some(warning.habit.facing)
     and warning.habit.facing.exact_distance(on_track.at, warning.habit.place).abs() <= 16
+}
+
+pub spec fn Team.may_turn(self, pair: PairIndex, side: Side) -> Bool {
+  @pairs[pair].may_turn(@track[pair * spacing], side)
 }
 
 // Whether every pair and all of its track are due east of the plow, by four to thirteen columns.
@@ -116,6 +115,7 @@ pub spec fn Team.is_lined_up_from(self, plow: Point) -> Bool {
 // A team that stands in a line, facing east.
 pub fn Team.new(plow: Point) -> Team {
   claim result.is_lined_up_from(plow)
+  claim every pair in result.pairs { pair.mind.is_untrained() }
 
   var track = [Pose { at: plow, heading: 0 }; track_size]
   for i in 0..track_size {
@@ -190,50 +190,59 @@ fn has_room(land: Field, at: Point) -> Bool {
 // otherwise balks.
 pub type Progress = walked | shuffled | balked
 
-// Whether a pair has learned from its own move along the track, once, and from nothing else.
-spec fn Pair.has_learned_from(self, before: Pair, from: Pose, to: Pose) -> Bool {
-  if to == from {
-    @mind.memory == before.mind.memory
-  } else {
-    @mind.memory.is_one_step_after(before.mind.memory, from, to.heading)
+// All that one step along the track may do to a pair. It learns from that step once, and counts it
+// once toward a warning. It starts a tug only with cause, and a tug keeps its side and runs out.
+spec fn Pair.has_walked(self, before: Pair, from: Pose, to: Pose) -> Bool {
+  is_tug_allowed = match (before.tug, @tug) {
+    (_, none) => true
+    (none, some(tug)) => before.may_turn(from, tug.side)
+    (some(was), some(tug)) => tug.side == was.side and tug.stage == was.stage + 1
   }
+
+  to.at.is_a_step_from(from.at)
+    and @mind.memory.is_one_step_after(before.mind.memory, from, to.heading)
+    and @mind.has_counted_one_step(before.mind)
+    and is_tug_allowed
 }
 
 pub fn Team.step(edit self, land: Field) -> Progress {
-  // **No turn without cause.** Apart from a call, only a pair that may turn unasked changes the
-  // team's aim or starts a tug. The lead pair only ever turns toward that aim.
+  spec lead_was = (old @pairs)[0]
+
+  // **No turn without cause.** Apart from a call, only a lead pair that may turn unasked changes
+  // the team's aim. The lead pair only ever turns toward that aim, and no hedge stops it turning.
   claim if geometry.side_of(@aim - old @aim) is some(side) { (old self).may_turn(0, side) }
-  claim every i in 0..pair_count {
-    if (old @pairs)[i].tug is none and @pairs[i].tug is some(tug) {
-      (old self).may_turn(i, tug.side)
-    }
-  }
+  claim @track[0].heading == lead_was.pose.heading + (@aim - lead_was.pose.heading).sign()
 
-  // A tug keeps its side, and runs out.
-  claim every i in 0..pair_count {
-    if (old @pairs)[i].tug is some(was) and @pairs[i].tug is some(tug) {
-      tug.side == was.side and tug.stage == was.stage + if result is :walked { 1 } else { 0 }
-    }
-  }
-
-  claim @track[0].heading == (old @track)[0].heading + (@aim - (old @track)[0].heading).sign()
-  claim every i in 0..pair_count {
-    @pairs[i].has_learned_from((old @pairs)[i], (old @track)[i * spacing], @track[i * spacing])
-  }
-
-  // **A step of warning is a step walked.** Unless the whole track moves on, no warning grows.
+  // **A step of warning is a step walked.** Unless the team moves on, no warning grows and no tug
+  // starts.
   claim every i in 0..pair_count {
     if result is :walked {
-      @track[i * spacing].at.is_a_step_from((old @track)[i * spacing].at)
-        and @pairs[i].mind.has_counted_one_step((old @pairs)[i].mind)
-    } else {
-      @pairs[i].pose.at == (old @pairs)[i].pose.at
-        and (@pairs[i].mind.head() is none or @pairs[i].mind.urge == (old @pairs)[i].mind.urge)
+      @pairs[i].has_walked((old @pairs)[i], (old @track)[i * spacing], @track[i * spacing])
+    } else if result is :balked or i > 0 {
+      @pairs[i] == (old @pairs)[i]
     }
   }
 
-  // A team that has a turn to make never balks.
-  claim if result is :balked { @track == old @track and @aim == @track[0].heading }
+  claim if result is :shuffled {
+    @track[0].at == lead_was.pose.at
+      and @pairs[0].mind.head() is none
+      and @pairs[0].mind.memory.is_one_step_after(
+        lead_was.mind.memory,
+        lead_was.pose,
+        @track[0].heading,
+      )
+  }
+
+  // The track is the way that the lead pair really went, so the others learn only real turns.
+  claim every i in 1..track_size {
+    @track[i] == (old @track)[if result is :walked { i - 1 } else { i }]
+  }
+
+  // The team walks whenever there's room, and never where there isn't.
+  claim (result is :walked) == is_open_around(
+    land,
+    lead_was.pose.at.plus(geometry.stride(lead_was.pose.heading, @track[0].heading)),
+  )
   claim if (old self).fits_in(land) { @fits_in(land) }
 
   lead = @track[0]
@@ -261,40 +270,18 @@ pub fn Team.step(edit self, land: Field) -> Progress {
     invariant @pairs[i - 1].pose.at.is_within(2 * pace, @track[(i - 1) * spacing].at)
     invariant every j in 1..pair_count { j < i or @pairs[j] == (old @pairs)[j] }
     invariant every j in 0..i {
-      if (old @pairs)[j].tug is none and @pairs[j].tug is some(tug) {
-        (old self).may_turn(j, tug.side)
-      }
+      @pairs[j].has_walked((old @pairs)[j], track_was[j * spacing], @track[j * spacing])
+        and @pairs[j].is_on_course(@track[j * spacing])
+        and (@pairs[j].pose.heading == @track[j * spacing].heading or @pairs[j].tug is not none)
+        and (j == 0 or @pairs[j].pose.at.is_within(chain_length, @pairs[j - 1].pose.at))
     }
-
-    invariant every j in 0..i {
-      @pairs[j].pose.heading == @track[j * spacing].heading or (j > 0 and @pairs[j].tug is not none)
-    }
-
-    invariant every j in 1..i {
-      @pairs[j].pose.at.is_within(chain_length, @pairs[j - 1].pose.at)
-    }
-
-    invariant every j in 0..i {
-      @pairs[j].has_learned_from((old @pairs)[j], track_was[j * spacing], @track[j * spacing])
-    }
-
-    invariant every j in 0..i { @pairs[j].mind.has_counted_one_step((old @pairs)[j].mind) }
 
     invariant if (old self).fits_in(land) {
       every j in 0..i { is_open_around(land, @pairs[j].pose.at) }
     }
 
-    invariant every j in 0..i { @pairs[j].is_on_course(@track[j * spacing]) }
-
-    invariant every j in 0..i {
-      if (old @pairs)[j].tug is some(was) and @pairs[j].tug is some(tug) {
-        tug.side == was.side and tug.stage == was.stage + 1
-      }
-    }
-
     (from, to) = (track_was[i * spacing], @track[i * spacing])
-    @pairs[i].update_tug(geometry.side_of(@aim - from.heading))
-    @pairs[i].mind.observe(from, to)
+    @pairs[i].follow(from, to, geometry.side_of(@aim - from.heading))
     ahead = @pairs[i - 1].pose.at
     @pairs[i].take_place(land, to, ahead, ahead.minus(@track[(i - 1) * spacing].at))
   }
@@ -315,17 +302,27 @@ fn Team.let_lead_choose(edit self) {
 }
 
 // A pair behind the lead acts on its habit by tugging, unless the team is turning that way anyway.
-fn Pair.update_tug(edit self, team_turns: Side?) {
+fn Pair.follow(edit self, from: Pose, to: Pose, team_turns: Side?) {
+  proved require @is_on_course(from) and from.leads_to(to.at)
+  claim @has_walked(old self, from, to) and @is_on_course(to)
+
   if @tug is some(tug) {
     @tug = if tug.stage + 1 < tug_stages.size { Tug { ..tug, stage: tug.stage + 1 } } else { none }
   } else if @mind.act() is some(habit) and team_turns != some(habit.side) {
     @tug = Tug { side: habit.side, stage: 0 }
   }
+
+  @mind.observe(from, to)
 }
 
 // A pair stands on the track, unless it's tugging or the pair ahead hauls it off. It gets off the
 // track only as far as the hedges and the chain allow.
 fn Pair.take_place(edit self, land: Field, on_track: Pose, ahead: Point, haul: Point) {
+  claim @pose == on_track
+    or (is_open_around(land, @pose.at) and @pose.at.is_within(chain_length, ahead))
+  claim @pose.at == on_track.at.plus(haul) or @pose.at.is_within(2 * pace, on_track.at)
+  claim @pose.heading == on_track.heading or @tug is not none
+
   var wanted = Pose { ..on_track, at: on_track.at.plus(haul) }
   if @tug is some(tug) {
     (steps_out, swerve) = tug_stages[tug.stage]
