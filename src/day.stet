@@ -8,7 +8,7 @@ import ./team { PairIndex, Team, pair_count }
 pub const beat = 50ms
 pub const beats_in_day = 4200
 
-claim beat * 20 == 1s
+claim beat * 20 == 1s and beat * beats_in_day == 210s
 
 const beats_per_step = 3
 const beats_per_shuffle = 10
@@ -80,6 +80,7 @@ spec fn Day.may_turn(self, pair: PairIndex, side: Side) -> Bool {
 
 pub fn Day.new(seed: Seed) -> Day {
   claim every pair in result.team.pairs { pair.mind.is_untrained() }
+  claim result.beats_left == beats_in_day
 
   Day { field: layout.crooked_field(seed), team: Team.new(gate) }
 }

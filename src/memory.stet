@@ -10,6 +10,11 @@ pub table Temper | span: Size | needs: Size {
   wheel          | 16         | 4
 }
 
+// The claims about recent turns take their limits from that table, so it's held to the rules here.
+claim every temper: Temper {
+  temper.span == [8, 10, 12, 16][Int(temper)] and temper.needs == [2, 3, 3, 4][Int(temper)]
+}
+
 // `place` is where the turn began, and `sweep` is how far it went, in twelfths of a circle.
 pub data Turn { place: Point, facing: Compass, side: Side, sweep: Int }
 
