@@ -102,8 +102,6 @@ pub fn sideways(heading: Heading, side: Side) -> Point {
       :left => result.x == ahead.y and result.y == -ahead.x
       :right => result.x == -ahead.y and result.y == ahead.x
     }
-  } by {
-    cases heading.floor_mod(12)
   }
 
   forward(heading + side.sign * quarter_turn)

@@ -83,6 +83,7 @@ pub fn Memory.is_surprised(self) -> Bool {
 // **One turn, one memory.** This is all that a step does to a memory. A turn is added once, at the
 // step that ends it, and each turn before it then moves one place nearer to being forgotten.
 pub spec fn Memory.is_one_step_after(self, before: Memory, from: Pose, to: Heading) -> Bool {
+  opaque
   bend = to - from.heading
   if @temper != before.temper { return false }
   if before.making is some(begun) and bend * begun.side.sign > 0 {

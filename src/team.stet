@@ -42,6 +42,7 @@ pub fn Pair.oxen(self) -> (Point, Point) {
 
 // A pair can't act on a warning while it's still tugging, which may make it one step late.
 spec fn Pair.is_on_course(self, on_track: Pose) -> Bool {
+  opaque
   tug = @tug else return @mind.is_on_course(on_track, 1)
   @mind.is_on_course(on_track, 0)
     and tug.stage < tug_stages.size
@@ -193,6 +194,7 @@ pub type Progress = walked | shuffled | balked
 // All that one step along the track may do to a pair. It learns from that step once, and counts it
 // once toward a warning. It starts a tug only with cause, and a tug keeps its side and runs out.
 spec fn Pair.has_walked(self, before: Pair, from: Pose, to: Pose) -> Bool {
+  opaque
   is_tug_allowed = match (before.tug, @tug) {
     (_, none) => true
     (none, some(tug)) => before.may_turn(from, tug.side)
@@ -264,15 +266,17 @@ pub fn Team.step(edit self, land: Field) -> Progress {
   track_was = @track
   for i in reverse 1..track_size { @track[i] = @track[i - 1] }
   @track[0] = next
-  @pairs[0].pose = next
-  @pairs[0].mind.observe(lead, next)
+  @pairs[0].lead(next)
   for i in 1..pair_count {
     invariant @pairs[i - 1].pose.at.is_within(2 * pace, @track[(i - 1) * spacing].at)
     invariant every j in 1..pair_count { j < i or @pairs[j] == (old @pairs)[j] }
     invariant every j in 0..i {
       @pairs[j].has_walked((old @pairs)[j], track_was[j * spacing], @track[j * spacing])
         and @pairs[j].is_on_course(@track[j * spacing])
-        and (@pairs[j].pose.heading == @track[j * spacing].heading or @pairs[j].tug is not none)
+    }
+
+    invariant every j in 0..i {
+      (@pairs[j].pose.heading == @track[j * spacing].heading or @pairs[j].tug is not none)
         and (j == 0 or @pairs[j].pose.at.is_within(chain_length, @pairs[j - 1].pose.at))
     }
 
@@ -284,6 +288,9 @@ pub fn Team.step(edit self, land: Field) -> Progress {
     @pairs[i].follow(from, to, geometry.side_of(@aim - from.heading))
     ahead = @pairs[i - 1].pose.at
     @pairs[i].take_place(land, to, ahead, ahead.minus(@track[(i - 1) * spacing].at))
+
+    // Taking its place changed only where it stands.
+    prove @pairs[i].has_walked((old @pairs)[i], from, to) and @pairs[i].is_on_course(to)
   }
 
   @plow = dragged(@plow, @pairs[pair_count - 1].pose.at)
@@ -299,6 +306,19 @@ fn Team.let_lead_choose(edit self) {
   @aim += habit.side.sign * if habit.is_about() { about_turn } else { quarter_turn }
   @is_turning_unasked = true
   @unasked_turns += 1
+}
+
+// The lead pair takes one step. It never walks straight past a warning that has run out.
+fn Pair.lead(edit self, to: Pose) {
+  proved require @tug is none and @is_on_course(@pose) and @pose.leads_to(to.at)
+  proved require if @mind.urge is :warning(warning) {
+    warning.steps_left > 0 or to.heading != @pose.heading
+  }
+
+  claim @has_walked(old self, old @pose, to) and @is_on_course(to)
+
+  @mind.observe(@pose, to)
+  @pose = to
 }
 
 // A pair behind the lead acts on its habit by tugging, unless the team is turning that way anyway.
