@@ -5,12 +5,15 @@
   here it shoulders out of line until the chain hauls it back, which kinks the furrow.
 - **Does "yoked pairs never come apart" mean the two oxen of a pair, or one pair from the next?**
   It's taken to mean both.
+- **Which turns are "recent"?** Here they're a pair's last few, however long ago it made them, and
+  counting any that "on" made it forget.
 
 ## Rules that must always hold
-1. An ox turns unasked only where it remembers turning that way before.
+1. An ox turns unasked only where it remembers turning that way recently. Each turn counts once.
 2. An ox swings its head before it turns unasked, in time for me to call "on" and stop it.
 3. Each cell of ground scores once, however often I plow it.
-4. The two oxen of a pair stay side by side, and each pair stays chained to the one ahead.
+4. The two oxen of a pair stay side by side, each pair stays chained to the one ahead, and the plow
+   stays chained to the last.
 5. No ox walks into a hedge or a tree, and I can always turn the team out of a corner.
 6. The sun always sets, and nothing is plowed after it has.
 
@@ -29,8 +32,9 @@
   so a habit that's left alone grows. Tugs and sidesteps aren't remembered.
 - A turn that reverses out of another is remembered from where the pair first faces square.
 - A warning lasts nine steps, or as few as six just after a turn. With less room, the habit is skipped.
-- "On" makes each pair that was warning forget the oldest turn behind that habit. That turn still
-  counts as one of the pair's last few, so older ones last no longer for it. "On" doesn't stop a turn
-  or a tug that has begun.
+- Where pairs overlap on the field, swung heads are drawn on top. If both are swung, the pair nearer
+  the lead shows, and the other's warning is still on its card.
+- "On" makes each pair that was warning forget the oldest turn behind that habit. Older turns last no
+  longer for that. "On" doesn't stop a turn or a tug that has begun.
 - The map lists the habits that the team holds at sunset, and not those that it has lost.
 - Each field starts with an untrained team. Nothing is saved.

@@ -30,20 +30,43 @@ the next field and `r` tries the same one again.
   for them too.
 
 ## What's proved
-- The score is the number of cells that have a furrow. Plowing a cell adds one the first time and
-  nothing after that, and changes no other cell.
-- A pair starts a turn or a tug unasked only if its heads have been swung that way for at least six
-  steps, and it remembers at least two turns that way, from one direction, within four steps of one
-  place. Calling "on" straightens every head.
-- A pair remembers only turns from the steps that it's shown. That it's shown its own steps, once
-  each, is only tested, and so is that it turns at the place that it remembers.
-- The two oxen of a pair are always in different cells, at most two columns and one row apart. Each
-  pair is always within five columns and two and a half rows of the one ahead.
-- Once the day has begun, each tick of the game's clock brings sunset nearer, and nothing is plowed
-  after it.
+These hold on every field, whatever is called and when.
+
+- **Evidence.** A pair starts a turn or a tug unasked only within a step of a habit's place, facing
+  that habit's way. It has to remember enough turns to that side, from that direction, within four
+  steps of the place: from the lead back, 2 of its last 8, 3 of 10, 3 of 12 and 4 of 16. Places are
+  measured along the furrow, on the lead pair's track.
+- **Memory.** A pair starts the day with none, and learns from each of its own steps along that track
+  once. A turn is remembered once, when it ends. No call adds a turn or makes one last longer.
+- **Warning.** Before a turn or a tug, the pair's heads have been swung to that side for at least six
+  steps that the team walked, and at least a second of the game's clock. A step takes at least
+  0.15 seconds, and no call hurries one.
+- **Calls.** "On" straightens every head and leaves the team's aim alone. "Whoa" changes nothing
+  about the team but stops it until the next call. Left and right move the aim a quarter turn to the
+  oxen's own left or right, unless they're already making an about-turn that way. The lead pair
+  turns toward the aim at every step, even against a hedge, and never otherwise.
+- **Score.** It's the number of cells that have a furrow. Plowing a cell adds one the first time and
+  nothing after that, and changes no other cell. Furrows, hedges and trees last all day.
+- **Yoke and chain.** The two oxen of a pair are always in different cells, at most two columns and
+  one row apart. Each pair is within five columns and two and a half rows of the one ahead, and the
+  plow is within four columns and two rows of the last.
+- **Hedges.** No ox ever stands in a hedge or a tree. A step goes ahead whenever the lead pair has
+  room for it.
+- **Sunset.** Once the day has begun, each tick of the game's clock brings sunset nearer, and nothing
+  is plowed after it.
+
+The proofs stop at the state of the day. They don't cover the keys, the real clock or the screen, and
+they don't rule out a panic: indexes and arithmetic that the compiler couldn't prove safe are checked
+at run time.
 
 ## What's only tested
-That habits do form, help and mislead; that no ox enters a hedge or a tree, or gets trapped; the
-shape of the fields; the plow's path; and the keys and all that's drawn, including the swung heads
-and the map. The tests include whole days with random calls, and one run of the built program.
-Indexes and arithmetic that the compiler couldn't prove safe are checked at run time.
+- That the warning shows. Each pair's heads are checked on the field and on its card, for every
+  direction and side.
+- That the game's clock keeps real time, and that each key makes its call.
+- That the team can always be called out of a corner.
+- That habits do form, help and mislead.
+- The shape of the fields, the plow's path and which cells it cuts.
+- All else that's drawn, including the score and the map.
+
+The tests include whole days with random calls, where an onlooker keeps its own record of each pair's
+turns and warnings, and one run of the built program.
