@@ -150,6 +150,7 @@ pub fn Day.tick(edit self) {
 
 fn Day.step(edit self) {
   require not @is_over()
+  claim @team.pairs[0].pose == (old @team).pairs[0].pose or @beats_to_next_step >= beats_per_step
 
   plow_was = @team.plow
   match @team.step(@field) {

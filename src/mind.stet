@@ -76,6 +76,13 @@ pub fn Mind.observe(edit self, from: Pose, to: Pose) {
   claim @memory.is_one_step_after(old @memory, from, to.heading)
   claim @has_counted_one_step(old self)
 
+  // The count keeps pace with the walk. A pair is late only if it walks on after its warning ran
+  // out.
+  spec had_run_out = (old @urge) is :warning(was) and was.steps_left == 0
+  claim if from.leads_to(to.at) and (old self).is_on_course(from, 0) {
+    @is_on_course(to, 1) and (had_run_out or @is_on_course(to, 0))
+  }
+
   if @urge is :warning(warning) and to.heading == from.heading {
     if warning.steps_left > 0 {
       @urge = :warning(Warning {
