@@ -1,5 +1,4 @@
 // Whole days, played only through the calls that a player has, and judged only by what shows.
-import arrays
 import ./day { Call, Day, beats_in_day }
 import ./geometry { Cell, Point, Pose, Side, about_turn }
 import ./layout { Seed }
@@ -99,7 +98,7 @@ fn Witness.see_unasked_turn(edit self, side: Side, from: Pose) {
 
 // `trail` is each place where the lead pair has stood, with the latest first. The others follow it,
 // three steps apart.
-data Onlooker { witnesses: [Witness; 4], trail: Deque<Pose> }
+data Onlooker { witnesses: List<Witness>, trail: Deque<Pose> }
 
 fn Onlooker.new(start: Pose) -> Onlooker {
   var trail = Deque<Pose>()
@@ -108,7 +107,7 @@ fn Onlooker.new(start: Pose) -> Onlooker {
   }
 
   tempers = [(8, 2), (10, 3), (12, 3), (16, 4)]
-  Onlooker { witnesses: arrays.map(tempers, ((span, needs)) => Witness { span, needs }), trail }
+  Onlooker { witnesses: tempers.map(((span, needs)) => Witness { span, needs }), trail }
 }
 
 fn Onlooker.watch_beat(edit self, edit today: Day) {
