@@ -53,6 +53,14 @@ test "an old habit lasts beside a new one until its turns are no longer recent" 
   expect memory.habit_columns() == [40]
 }
 
+test "one turn a little short of a habit's place doesn't wipe the habit out" {
+  var memory = Memory(:wheel)
+  for column in [52, 52, 52, 52, 51, 51] { memory.turn_at(column) }
+  expect memory.habit_columns() == [51]
+  memory.turn_at(47)
+  expect memory.habit_columns() == [51]
+}
+
 test "doubt wears a habit down, and leaves the others" {
   var memory = Memory(:lead)
   for column in [40, 40, 50, 50, 50] { memory.turn_at(column) }
