@@ -65,6 +65,14 @@ pub fn Memory.evidence(self, turn: Turn) -> Size {
 pub fn Memory.habits(self) -> List<Turn> {
   claim every habit in result { @evidence(habit) >= @temper.needs >= 2 }
 
+  // **No habit is lost without cause.** Where enough turns agree, the pair has a habit to that side
+  // from that direction. A later turn can move it, but can't do away with it.
+  claim every remembered in @turns {
+    if remembered is some(turn) and @evidence(turn) >= @temper.needs {
+      result.any(habit => habit.side == turn.side and habit.facing == turn.facing)
+    }
+  }
+
   var habits = List<Turn>()
   for i, remembered in @turns {
     turn = remembered else continue
