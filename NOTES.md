@@ -28,8 +28,9 @@
 - From the lead back, the pairs remember their last 8, 10, 12 and 16 turns, and need 2, 3, 3 and 4
   that agree for a habit. Turns agree if they're to the same side, from the same direction, and
   within four steps along the furrow, in whichever furrow.
-- A habit repeats the latest of its turns, in place and in size. Unasked turns are remembered too,
-  so a habit that's left alone grows. Tugs and sidesteps aren't remembered.
+- A habit repeats the latest turn that enough others agree with, in its place. It's an about-turn if
+  that turn went half a circle or more, and otherwise a quarter. Unasked turns are remembered too, so
+  a habit that's left alone grows. Tugs and sidesteps aren't remembered.
 - A turn that reverses out of another is remembered from where the pair first faces square.
 - A warning lasts nine steps, or as few as six just after a turn. With less room, the habit is skipped.
 - Where pairs overlap on the field, swung heads are drawn on top. If both are swung, the pair nearer

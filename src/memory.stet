@@ -61,7 +61,10 @@ pub fn Memory.evidence(self, turn: Turn) -> Size {
   @turns.count(other => turn.is_backed_by(other))
 }
 
-// A habit is the latest of enough turns that agree. The oldest habit comes first.
+// Whether enough turns agree with this one to make a habit of it.
+fn Memory.is_practiced(self, turn: Turn) -> Bool { @evidence(turn) >= @temper.needs }
+
+// A habit is a practiced turn that no later practiced one agrees with. The oldest comes first.
 pub fn Memory.habits(self) -> List<Turn> {
   claim every habit in result { @evidence(habit) >= @temper.needs >= 2 }
 
@@ -75,9 +78,25 @@ pub fn Memory.habits(self) -> List<Turn> {
 
   var habits = List<Turn>()
   for i, remembered in @turns {
+    // Each practiced turn so far has its habit, or leaves that to one that's still to come.
+    invariant every j in 0..i {
+      if @turns[j] is some(turn) and @is_practiced(turn) {
+        habits.any(habit => habit.side == turn.side and habit.facing == turn.facing)
+          or @turns[i..].any(later => {
+            later is some(other)
+              and @is_practiced(other)
+              and other.side == turn.side
+              and other.facing == turn.facing
+          })
+      }
+    }
+
     turn = remembered else continue
-    is_latest = not @turns[i + 1..].any(later => turn.is_backed_by(later))
-    if is_latest and @evidence(turn) >= @temper.needs { habits.push(turn) }
+    is_replaced = @turns[i + 1..].any(later => {
+      later is some(other) and turn.agrees_with(other) and @is_practiced(other)
+    })
+
+    if @is_practiced(turn) and not is_replaced { habits.push(turn) }
   }
 
   habits
