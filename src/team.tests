@@ -181,3 +181,30 @@ test "pairs that haven't heard on tug the plow off its rows, and those that have
   expect stray([0]) >= 16
   expect stray([0, 8]) == 0
 }
+
+fn Team.turn_about_left(edit self, land: Field) {
+  for _ in 0..2 { @call_turn(:left) }
+  @walk(land, about_turn)
+}
+
+// Each lap steps south in column 30, and comes back to a different place in the west.
+test "pairs that have learned a dogleg take it without a tug" {
+  var team = Team.new(Point { x: 104, y: 64 })
+  land = meadow()
+  for lap in 0..5 {
+    while team.lead().at.cell().column < 30 { team.walk(land, 1) }
+    if team.pairs[0].mind.head() is none { team.call_turn(:right) }
+    team.walk(land, quarter_turn)
+    team.call_turn(:left)
+    for _ in 0..16 {
+      team.walk(land, 1)
+      expect team.pairs.all(pair => pair.tug is none)
+    }
+
+    team.turn_about_left(land)
+    while team.lead().at.cell().column > 6 + 5 * (lap % 3) { team.walk(land, 1) }
+    team.turn_about_left(land)
+  }
+
+  expect team.unasked_turns == 3
+}
