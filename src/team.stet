@@ -207,6 +207,14 @@ spec fn Pair.has_walked(self, before: Pair, from: Pose, to: Pose) -> Bool {
     and is_tug_allowed
 }
 
+// Whether none of the track between a pair and the lead runs to this side of the pair's own
+// heading.
+spec fn Team.has_kept_from(self, side: Side, pair: PairIndex) -> Bool {
+  every i in 0..pair * spacing {
+    (@track[i].heading - @track[pair * spacing].heading) * side.sign <= 0
+  }
+}
+
 pub fn Team.step(edit self, land: Field) -> Progress {
   spec lead_was = (old @pairs)[0]
 
@@ -222,6 +230,14 @@ pub fn Team.step(edit self, land: Field) -> Progress {
       @pairs[i].has_walked((old @pairs)[i], (old @track)[i * spacing], @track[i * spacing])
     } else if result is :balked or i > 0 {
       @pairs[i] == (old @pairs)[i]
+    }
+  }
+
+  // **A habit that's right does no harm.** No pair tugs for a turn that those ahead of it have
+  // made.
+  claim every i in 1..pair_count {
+    if (old @pairs)[i].tug is none and @pairs[i].tug is some(tug) {
+      (old self).has_kept_from(tug.side, i)
     }
   }
 
