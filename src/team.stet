@@ -296,12 +296,18 @@ pub fn Team.step(edit self, land: Field) -> Progress {
         and (j == 0 or @pairs[j].pose.at.is_within(chain_length, @pairs[j - 1].pose.at))
     }
 
+    invariant every j in 1..i {
+      if (old @pairs)[j].tug is none and @pairs[j].tug is some(tug) {
+        (old self).has_kept_from(tug.side, j)
+      }
+    }
+
     invariant if (old self).fits_in(land) {
       every j in 0..i { is_open_around(land, @pairs[j].pose.at) }
     }
 
     (from, to) = (track_was[i * spacing], @track[i * spacing])
-    @pairs[i].follow(from, to, geometry.side_of(@aim - from.heading))
+    @pairs[i].follow(from, to, track_was[..i * spacing], @aim)
     ahead = @pairs[i - 1].pose.at
     @pairs[i].take_place(land, to, ahead, ahead.minus(@track[(i - 1) * spacing].at))
 
@@ -337,14 +343,23 @@ fn Pair.lead(edit self, to: Pose) {
   @pose = to
 }
 
+// Whether the team has turned to this side on the track ahead of a pair, or is aiming to.
+fn turns_to(side: Side, from: Pose, ahead: [Pose], aim: Heading) -> Bool {
+  geometry.side_of(aim - from.heading) == some(side)
+    or ahead.any(pose => geometry.side_of(pose.heading - from.heading) == some(side))
+}
+
 // A pair behind the lead acts on its habit by tugging, unless the team is turning that way anyway.
-fn Pair.follow(edit self, from: Pose, to: Pose, team_turns: Side?) {
+fn Pair.follow(edit self, from: Pose, to: Pose, ahead: [Pose], aim: Heading) {
   proved require @is_on_course(from) and from.leads_to(to.at)
   claim @has_walked(old self, from, to) and @is_on_course(to)
+  claim if old @tug is none and @tug is some(tug) {
+    every i in 0..ahead.size { (ahead[i].heading - from.heading) * tug.side.sign <= 0 }
+  }
 
   if @tug is some(tug) {
     @tug = if tug.stage + 1 < tug_stages.size { Tug { ..tug, stage: tug.stage + 1 } } else { none }
-  } else if @mind.act() is some(habit) and team_turns != some(habit.side) {
+  } else if @mind.act() is some(habit) and not turns_to(habit.side, from, ahead, aim) {
     @tug = Tug { side: habit.side, stage: 0 }
   }
 
