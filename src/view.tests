@@ -227,6 +227,15 @@ test "a player who takes a second to see the heads swing can still stop any pair
   expect screen.lit_cells().is_empty() and screen.card(pair).contains("if you say so")
 }
 
+test "nobody is told to overrule a pair that rightly expects the team's turn" {
+  var screen = about_to_turn(0, :east, each(Side.all))
+  for _ in 0..20 {
+    screen.drive("", 1)
+    expect screen.app.day.team.pairs.all(pair => pair.tug is none)
+    expect not screen.text().contains("keep them in line")
+  }
+}
+
 test "the clock beats twenty times a second, however many keys are pressed" {
   var screen = Screen()
   for _ in 0..100 {
