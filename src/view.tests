@@ -236,6 +236,46 @@ test "nobody is told to overrule a pair that rightly expects the team's turn" {
   }
 }
 
+// Plays on with no calls, and says whether a pair that's warning now goes on to tug. It's none if a
+// hedge or the lead pair's own habit gets in first.
+fn tug_follows(today: Day) -> Bool? {
+  var oxen = copy today.team
+  var warners = [1, 2, 3].filter(i => oxen.pairs[i].mind.head() is not none)
+  while not warners.is_empty() {
+    if oxen.step(today.field) is not :walked or oxen.unasked_turns != today.team.unasked_turns {
+      return none
+    }
+
+    if warners.any(i => oxen.pairs[i].tug is not none) { return true }
+    warners.retain(i => oxen.pairs[i].mind.head() is not none)
+  }
+
+  false
+}
+
+// Some beats pass, and then a call is made.
+data Order { after: Wait, call: Call }
+type Wait = Int where 0 <= it <= 40
+
+test "on is advised for the pairs behind just when one would otherwise tug" (
+  facing: Compass,
+  side: Side,
+  orders: List<Order>,
+) {
+  var today = about_to_turn(0, facing, side).app.day
+  for order in orders.first_items(12) {
+    for _ in 0..order.after {
+      today.tick()
+      is_advised = news(today).contains("keep them in line")
+      if (is_advised or news(today).is_empty()) and tug_follows(today) is some(tugs) {
+        expect is_advised == tugs
+      }
+    }
+
+    today.call(order.call)
+  }
+}
+
 test "the clock beats twenty times a second, however many keys are pressed" {
   var screen = Screen()
   for _ in 0..100 {
