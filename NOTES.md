@@ -32,6 +32,7 @@
   that turn went half a circle or more, and otherwise a quarter. Unasked turns are remembered too, so
   a habit that's left alone grows. Tugs and sidesteps aren't remembered.
 - A pair doesn't tug if the team has turned that way anywhere between it and the lead, or is aiming to.
+  Its heads still swing, but the bottom line advises "on" only for a warning that will end in a tug.
 - A turn that reverses out of another is remembered from where the pair first faces square.
 - A warning lasts nine steps, or as few as six just after a turn. With less room, the habit is skipped.
 - Where pairs overlap on the field, swung heads are drawn on top. If both are swung, the pair nearer

@@ -349,6 +349,17 @@ fn turns_to(side: Side, from: Pose, ahead: [Pose], aim: Heading) -> Bool {
     or ahead.any(pose => geometry.side_of(pose.heading - from.heading) == some(side))
 }
 
+// Whether a pair's warning will end in a tug if the team keeps to its aim. It won't if the track
+// bends before the habit's place, or goes the habit's way after it.
+pub fn Team.will_tug(self, pair: PairIndex) -> Bool {
+  :warning(warning) = @pairs[pair].mind.urge else return false
+  (from, ahead) = (@track[pair * spacing], @track[..pair * spacing])
+  reaches_place = ahead.last_items(warning.steps_left).all(pose => pose.heading == from.heading)
+    and (warning.steps_left <= ahead.size or @aim == from.heading)
+
+  pair > 0 and reaches_place and not turns_to(warning.habit.side, from, ahead, @aim)
+}
+
 // A pair behind the lead acts on its habit by tugging, unless the team is turning that way anyway.
 fn Pair.follow(edit self, from: Pose, to: Pose, ahead: [Pose], aim: Heading) {
   proved require @is_on_course(from) and from.leads_to(to.at)

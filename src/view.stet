@@ -123,9 +123,10 @@ fn mischief(oxen: Team) -> Text {
   }
 
   if oxen.is_turning_unasked { return "The oxen turn before you ask." }
-  if oxen.aim == oxen.pairs[0].pose.heading
-      and oxen.pairs.any(pair => pair.mind.head() is not none) {
-    return "Heads are swinging behind the lead. Call \"on\" to keep them in line."
+  for pair in 1..team.pair_count {
+    if oxen.will_tug(pair) {
+      return "Heads are swinging behind the lead. Call \"on\" to keep them in line."
+    }
   }
 
   ""
