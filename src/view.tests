@@ -302,6 +302,22 @@ test "at sunset the map appears, with the score and the habits of the pairs that
   expect text.count("no habits") == 3
 }
 
+test "a day of plowing round and round ends with every habit listed" {
+  var screen = Screen()
+  screen.drive("w", 10)
+  for corner in 0..24 {
+    is_expected = screen.app.day.team.pairs[0].mind.head() is not none
+    screen.drive(if is_expected { "" } else { "d" }, if corner % 2 == 0 { 12 } else { 21 })
+  }
+
+  screen.drive("", 8)
+  screen.press("u")
+  expect screen.app.day.team.pairs.map(pair => pair.mind.memory.habits().size) == [4, 2, 4, 4]
+
+  // The legend has one more of these.
+  expect screen.text().count("×") == 14 + 1
+}
+
 test "u ends the day early, even in a pause, and then r or n begins a fresh one" {
   (start, key, seed) = each((7, "r", 7), (7, "n", 8), (9999, "n", 1))
   var screen = Screen()
