@@ -8,7 +8,7 @@ import ./geometry { Cell, Compass }
 import ./memory { Turn }
 import ./pair_cards
 import ./scenery
-import ./team { Pair, Team }
+import ./team { Pair }
 
 // Each row of the map shows two rows of the field, so that all of it fits on the screen.
 const map_rows = field.rows / 2
@@ -16,15 +16,13 @@ const map_rows = field.rows / 2
 const missed_style = Style { color: :numbered(112) }
 
 pub fn show(today: Day) {
-  places = habit_places(today.team)
+  places = habit_places(today.team.pairs)
   ui.row(height: :fixed(map_rows), () => {
     ui.canvas(
       width: :fixed(field.columns),
       (edit frame) => draw_map(edit frame, today.field, places),
     )
-    ui.column(width: :fill, gap: 1, () => {
-      for pair in today.team.pairs { ui.column(() => list_habits(pair, places)) }
-    })
+    list_pairs(today.team.pairs, places)
   })
 
   ui.styled_text(
@@ -52,9 +50,9 @@ table verdict(percent: Int) -> Str {
 }
 
 // Pairs whose habits agree share one place on the map.
-fn habit_places(oxen: Team) -> List<Turn> {
+fn habit_places(pairs: [Pair]) -> List<Turn> {
   var places = List<Turn>()
-  for pair in oxen.pairs {
+  for pair in pairs {
     for habit in pair.mind.memory.habits() {
       if not places.any(place => place.agrees_with(habit)) { places.push(habit) }
     }
@@ -70,6 +68,12 @@ table pointer(facing: Compass) -> Str {
   :south => "▼"
   :west  => "◄"
   :north => "▲"
+}
+
+fn list_pairs(pairs: [Pair], places: [Turn]) {
+  ui.column(width: :fill, gap: 1, () => {
+    for pair in pairs { ui.column(() => list_habits(pair, places)) }
+  })
 }
 
 fn list_habits(pair: Pair, places: [Turn]) {

@@ -1,4 +1,6 @@
-import ./geometry { Point }
+import ./geometry { Point, Pose, Side, pace }
+import ./memory { Temper }
+import ./mind { Mind }
 
 fn map_of(land: Field, places: [Turn]) -> List<Text> {
   var frame = Frame.new((field.columns, map_rows))
@@ -20,4 +22,64 @@ test "a habit is a lettered line across the furrows, which hides no missed groun
   map = map_of(land, [habit])
   expect map[0].starts_with("▀▀▀▀") and map[1].starts_with("══┊═") and map[2].starts_with("══A═")
   expect map_of(land, [Turn { ..habit, facing: :north }])[2].starts_with("┈┈A┈")
+}
+
+fn pose(steps: Int, heading: Int) -> Pose {
+  Pose { at: Point { x: steps * pace, y: steps * pace }, heading }
+}
+
+// A pair with this many habits, from as few turns as can be: two habits share the turns between
+// them. Each pair faces its own way, so that no two share a letter.
+fn pair_with(temper: Temper, habits: Int, bend: Int) -> Pair {
+  var mind = Mind(temper)
+  heading = 3 * Int(temper)
+  for habit in 0..habits {
+    start = 20 * (habit / 2)
+    places = if habit % 2 == 0 {
+      List.filled(temper.needs - 1, start + 4) + [start]
+    } else {
+      [start + 8]
+    }
+
+    for place in places {
+      mind.observe(pose(place, heading), pose(place, heading + bend))
+      mind.observe(pose(place, heading + bend), pose(place, heading + bend))
+    }
+  }
+
+  expect mind.memory.habits().size == habits
+  Pair { pose: pose(0, 0), mind }
+}
+
+// Draws the list in the room that it has beside the map, and returns each pair's part of it.
+fn listed(pairs: [Pair]) -> List<Text> {
+  var session = ui.Session.new((20, map_rows))
+  frame = session.render((edit provider) => with ui.View = edit provider {
+    ui.row(height: :fixed(map_rows), () => list_pairs(pairs, habit_places(pairs)))
+  })
+
+  frame.text().split_text("\n\n").map(part => Text(part)).filter(part => not part.is_blank())
+}
+
+// The most habits that each pair's memory has room for.
+const most_habits = [5, 4, 6, 6]
+
+test "however many habits the pairs have, each is listed whole under its pair" (
+  wanted: [u8; 4],
+  side: Side,
+  is_about: Bool,
+) {
+  counts = each(List.filled_by(4, i => wanted[i] % (most_habits[i] + 1)), copy most_habits[..])
+  bend = side.sign * if is_about { 6 } else { 3 }
+  parts = listed(Temper.all.map(temper => pair_with(temper, counts[Int(temper)], bend)))
+  expect parts.size == 4
+
+  var next_letter = 0
+  for i, part in parts {
+    expect part.count("×{Temper.all[i].needs}") == counts[i] and not part.contains("…")
+    for _ in 0..counts[i] {
+      expect part.contains(" {letter(next_letter)} {pointer(Compass.all[i])} ")
+      next_letter += 1
+    }
+  }
 }
