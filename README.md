@@ -18,7 +18,8 @@ It needs a terminal of at least 80 by 24. A taller one shows more of the field.
 | ↓ or s | whoa | Stand still. The sun doesn't |
 
 `p` pauses, `u` unyokes the team to end the day early, and `q` quits. From the map, `n` goes on to
-the next field and `r` tries the same one again.
+the next field and `r` tries the same one again. If the map has many habits to list, it writes `L` and
+`R` for left and right, and `LL` and `RR` for about-turns.
 
 - **Swing early.** The plow is 13 columns behind the lead pair, and cuts every corner. Call a turn
   three or four columns short of the hedge, and come back for the headlands if there's light.

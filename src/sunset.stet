@@ -4,7 +4,7 @@ import extra/tui { Frame, Style }
 import ./day { Day }
 import ./field { Field, Ground }
 import ./figures
-import ./geometry { Cell, Compass }
+import ./geometry { Cell, Compass, Side }
 import ./memory { Turn }
 import ./pair_cards
 import ./scenery
@@ -70,22 +70,44 @@ table pointer(facing: Compass) -> Str {
   :north => "▲"
 }
 
+// Each habit has a row if there's room. Otherwise they go two to a row, which always fits, since no
+// pair's memory holds enough turns for more than six.
 fn list_pairs(pairs: [Pair], places: [Turn]) {
+  rows_needed = pairs.sum(pair => 1 + max(1, pair.mind.memory.habits().size)) + pairs.size - 1
   ui.column(width: :fill, gap: 1, () => {
-    for pair in pairs { ui.column(() => list_habits(pair, places)) }
+    for pair in pairs {
+      ui.column(() => list_habits(pair, places, rows_needed > map_rows))
+    }
   })
 }
 
-fn list_habits(pair: Pair, places: [Turn]) {
+fn list_habits(pair: Pair, places: [Turn], is_crowded: Bool) {
   pair_cards.title(pair)
-  habits = pair.mind.memory.habits()
-  if habits.is_empty() { ui.label("   no habits", style: Style { dim: true }) }
-  for habit in habits {
+  entries = pair.mind.memory.habits().map(habit => {
     place =
       places.find_where(place => place.agrees_with(habit)) else panic("every habit has a place")
-    turn = if habit.is_about() { "about {habit.side.name}" } else { "{habit.side.name}" }
-    ui.label(" {letter(place)} {pointer(habit.facing)} {turn} ×{pair.mind.memory.evidence(habit)}")
+    turn = turn_name(habit.side, habit.is_about(), is_crowded)
+    " {letter(place)} {pointer(habit.facing)} {turn}×{pair.mind.memory.evidence(habit)}"
+  })
+
+  if entries.is_empty() { ui.label("   no habits", style: Style { dim: true }) }
+  for row in entries.chunks(if is_crowded { 2 } else { 1 }) {
+    ui.row(() => {
+      for entry in row { ui.label(entry, width: :fill) }
+    })
   }
+}
+
+// In short, a turn is written as the calls that would make it.
+table turn_name(side: Side, is_about: Bool, is_short: Bool) -> Str {
+  :left  | false | false => "left "
+  :right | false | false => "right "
+  :left  | true  | false => "about left "
+  :right | true  | false => "about right "
+  :left  | false | true  => "L"
+  :right | false | true  => "R"
+  :left  | true  | true  => "LL"
+  :right | true  | true  => "RR"
 }
 
 fn halves(land: Field, column: Int, map_row: Int) -> (Ground, Ground) {

@@ -1,4 +1,4 @@
-import ./geometry { Point, Pose, Side, pace }
+import ./geometry { Point, Pose, pace }
 import ./memory { Temper }
 import ./mind { Mind }
 
@@ -82,4 +82,13 @@ test "however many habits the pairs have, each is listed whole under its pair" (
       next_letter += 1
     }
   }
+}
+
+test "the list is written out while it fits, and is in short once it doesn't" {
+  (bend, long, short) =
+    each((-3, "left", "L"), (3, "right", "R"), (-6, "about left", "LL"), (6, "about right", "RR"))
+
+  (last, row) = each((1, " A ► {long} ×2"), (2, "{" A ► {short}×2".pad_end(10)} B ► {short}×2"))
+  parts = listed(Temper.all.map(temper => pair_with(temper, [4, 4, 4, last][Int(temper)], bend)))
+  expect parts[0].lines()[1].trim_end() == row
 }
