@@ -24,6 +24,12 @@ test "a habit is a lettered line across the furrows, which hides no missed groun
   expect map_of(land, [Turn { ..habit, facing: :north }])[2].starts_with("┈┈A┈")
 }
 
+test "two habits that begin at one place each have a letter on the map" {
+  habit = Turn { place: Point { x: 40, y: 128 }, facing: :east, side: :right, sweep: 6 }
+  map = map_of(Field(_ => :furrow(:level)), [habit, Turn { ..habit, facing: :north }])
+  expect map[2].starts_with("┈BA┈")
+}
+
 fn pose(steps: Int, heading: Int) -> Pose {
   Pose { at: Point { x: steps * pace, y: steps * pace }, heading }
 }
