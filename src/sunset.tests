@@ -30,6 +30,32 @@ test "two habits that begin at one place each have a letter on the map" {
   expect map[2].starts_with("┈BA┈")
 }
 
+// A place in a corner of the map, so that many fall together.
+data Spot { column: Near, row: Near, facing: Compass }
+type Near = Int where 0 <= it <= 3
+
+test "wherever the habits are, each has its letter once, on its own line" (spots: List<Spot>) {
+  // A line has twenty cells at least, so there's room on it for twenty letters.
+  places = spots.first_items(20).map(spot => Turn {
+    place: Point { x: 16 * spot.column, y: 32 * spot.row },
+    facing: spot.facing,
+    side: :left,
+    sweep: 3,
+  })
+
+  ground = each(Ground.sod, Ground.furrow(:level))
+  map = map_of(Field(_ => ground), places)
+  for index, habit in places {
+    name = letter(index)
+    expect map.sum(line => line.count(name)) == 1
+    if habit.facing is :east | :west {
+      expect map.any(line => "{line.char_list()[spots[index].column]}" == name)
+    } else {
+      expect map[spots[index].row / 2].contains(name)
+    }
+  }
+}
+
 fn pose(steps: Int, heading: Int) -> Pose {
   Pose { at: Point { x: steps * pace, y: steps * pace }, heading }
 }
