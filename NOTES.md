@@ -40,4 +40,6 @@
 - "On" makes each pair that was warning forget the oldest turn behind that habit. Older turns last no
   longer for that. "On" doesn't stop a turn or a tug that has begun.
 - The map lists the habits that the team holds at sunset, and not those that it has lost.
+- A habit's letter marks where its turn begins, or the nearest free cell of its line. It covers the
+  ground there, even if that was missed.
 - Each field starts with an untrained team. Nothing is saved.

@@ -122,7 +122,7 @@ fn draw_map(edit frame: Frame, land: Field, places: [Turn]) {
   }
 
   for place in places { put_line(edit frame, land, place) }
-  for index, place in places { put_letter(edit frame, place, letter(index)) }
+  put_letters(edit frame, places)
 }
 
 // Every missed cell is shown, as a half block. Otherwise a tree or a hedge wins over a furrow.
@@ -140,20 +140,41 @@ fn put_missed(edit frame: Frame, at: Cell, block: Str, behind: Ground) {
   frame.put(at.column, at.row, block, Style { ..missed_style, background: scenery.shade(behind) })
 }
 
-// A habit applies in every furrow, so it's a line across them.
-fn put_line(edit frame: Frame, land: Field, habit: Turn) {
+// The cell of the map where a habit's turn begins.
+fn start_of(habit: Turn) -> Cell {
   at = habit.place.cell()
+  Cell { ..at, row: at.row / 2 }
+}
+
+// A habit applies in every furrow, so it's a line across them.
+fn line_of(habit: Turn) -> List<Cell> {
+  start = start_of(habit)
+  if habit.facing is :east | :west {
+    List.filled_by(map_rows, row => Cell { ..start, row })
+  } else {
+    List.filled_by(field.columns, column => Cell { ..start, column })
+  }
+}
+
+fn put_line(edit frame: Frame, land: Field, habit: Turn) {
   style = Style { color: figures.alert.color, background: scenery.shade(:furrow(:level)) }
-  is_upright = habit.facing is :east | :west
-  for along in 0..(if is_upright { map_rows } else { field.columns }) {
-    (column, row) = if is_upright { (at.column, along) } else { (along, at.row / 2) }
-    if halves(land, column, row) is (:furrow(_), :furrow(_)) {
-      frame.put(column, row, if is_upright { "┊" } else { "┈" }, style)
+  for at in line_of(habit) {
+    if halves(land, at.column, at.row) is (:furrow(_), :furrow(_)) {
+      frame.put(at.column, at.row, if habit.facing is :east | :west { "┊" } else { "┈" }, style)
     }
   }
 }
 
-fn put_letter(edit frame: Frame, habit: Turn, name: Str) {
-  at = habit.place.cell()
-  frame.put(at.column, at.row / 2, name, figures.alert)
+// Each letter goes on its habit's line, as near the start of the turn as the other letters allow.
+fn put_letters(edit frame: Frame, places: [Turn]) {
+  var taken = List<Cell>()
+  for index, habit in places {
+    start = start_of(habit)
+    at = line_of(habit).min_by(cell => {
+      (taken.has(cell), (cell.column - start.column).abs() + (cell.row - start.row).abs())
+    }) else panic("a line crosses the map")
+
+    frame.put(at.column, at.row, letter(index), figures.alert)
+    taken.push(at)
+  }
 }
