@@ -47,6 +47,22 @@ test "whoa in the middle of a turn only puts it off" {
   expect (lead.at.y - 640).sign() == rows_south
 }
 
+test "a team that stands square after half an about-turn takes two calls to come round" {
+  var today = Day.new(1)
+  for _ in 0..2 { today.call(:turn(:left)) }
+  while today.team.pairs[0].pose.heading != -3 { today.tick() }
+
+  // It's facing the north hedge, and stops there either way.
+  today.call(:turn(:right))
+  if each(false, true) { today.call(:whoa) }
+  today.wait(40)
+  expect today.gait is :balked | :standing
+
+  for _ in 0..2 { today.call(:turn(:left)) }
+  today.wait(100)
+  expect geometry.compass(today.team.pairs[0].pose.heading) == :south
+}
+
 test "a team that's left alone balks at the hedge until sunset" {
   var today = Day.new(1)
   today.call(:on)
