@@ -82,6 +82,8 @@ pub type Team {
   claim (@aim - @last_straight).abs() <= about_turn
   claim (@track[0].heading - @last_straight).abs() < about_turn
   claim @pairs[0].mind.head() is none or @track[0].heading == @last_straight
+  // **A turn that's over doesn't count.** A team that faces its aim takes two calls either way.
+  claim @aim != @track[0].heading or @last_straight == @aim
   // Each pair has its own temper, and counts down to the place that it warns of.
   claim every i in 0..pair_count { Int(@pairs[i].mind.memory.temper) == i }
   claim every i in 0..pair_count { @pairs[i].is_on_course(@track[i * spacing]) }
