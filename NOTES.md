@@ -21,7 +21,8 @@
 - The plow turns four columns by two rows at a time. It's never lifted, so it plows through turns.
 - The sun waits for the first call. It also waits in a pause, and while the terminal is too small.
 - Left and right also start a standing team. They add up to an about-turn at most, counting any
-  turn that the oxen began by themselves.
+  turn that the oxen began by themselves. The count starts again whenever the lead pair faces the way
+  that it's been called, so a key that's held down keeps the team circling.
 - With no room ahead, the lead pair balks until it's called round, and then shuffles slowly on the
   spot. Oxen don't block one another, so a team can double back through itself.
 - A plow that's dragged over a hedge or a tree slows the team, and scores nothing there.

@@ -61,7 +61,7 @@ pub type Team {
   track: [Pose; track_size],
   // The heading that the lead pair is turning to, or is on.
   pub readonly aim: Heading,
-  // The heading that it had when it last walked straight.
+  // The heading that it had when it last had no turn to make.
   last_straight: Heading,
   pub readonly is_turning_unasked: Bool = false,
   pub readonly unasked_turns: Size = 0,
@@ -146,13 +146,14 @@ pub spec fn Team.has_obeyed(self, before: Team, side: Side) -> Bool {
     }
 }
 
-// Asks for a quarter turn. Calls add up, but never to more than an about-turn, so that a key that's
-// held down doesn't send the team round in circles.
+// Asks for a quarter turn. Calls add up, but never to more than an about-turn, so that the team
+// doesn't go on circling after a key that was held down is let go.
 pub fn Team.call_turn(edit self, side: Side) {
   claim @has_obeyed(old self, side)
 
   aim = @aim + side.sign * quarter_turn
   if (aim - @last_straight).abs() <= about_turn { @aim = aim }
+  if @aim == @track[0].heading { @last_straight = @aim }
 }
 
 // Tells every pair whose heads are swung to keep straight on.
