@@ -236,6 +236,14 @@ test "nobody is told to overrule a pair that rightly expects the team's turn" {
   }
 }
 
+test "a turn that the player has overruled isn't put down to the oxen" {
+  var screen = about_to_turn(0, :east, :right)
+  screen.drive("", 10)
+  expect screen.text().contains("The oxen turn before you ask")
+  screen.drive("aaaa", 1)
+  expect not screen.text().contains("The oxen turn before you ask")
+}
+
 // Plays on with no calls, and says whether a pair that's warning now goes on to tug. It's none if a
 // hedge or the lead pair's own habit gets in first.
 fn tug_follows(today: Day) -> Bool? {
