@@ -87,6 +87,8 @@ pub type Team {
   // Each pair has its own temper, and counts down to the place that it warns of.
   claim every i in 0..pair_count { Int(@pairs[i].mind.memory.temper) == i }
   claim every i in 0..pair_count { @pairs[i].is_on_course(@track[i * spacing]) }
+  // Once a call has changed the aim, the turn is the player's.
+  claim every pub method except [step] { @aim == old @aim or not @is_turning_unasked }
   // Only a step teaches a pair anything.
   claim every pub method except [step] {
     @track == old @track and every i in 0..pair_count {
