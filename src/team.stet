@@ -154,8 +154,11 @@ pub fn Team.call_turn(edit self, side: Side) {
   claim @has_obeyed(old self, side)
 
   aim = @aim + side.sign * quarter_turn
-  if (aim - @last_straight).abs() <= about_turn { @aim = aim }
-  if @aim == @track[0].heading { @last_straight = @aim }
+  if (aim - @last_straight).abs() > about_turn { return }
+
+  @aim = aim
+  @is_turning_unasked = false
+  if aim == @track[0].heading { @last_straight = aim }
 }
 
 // Tells every pair whose heads are swung to keep straight on.
