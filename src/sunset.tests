@@ -110,7 +110,7 @@ test "however many habits the pairs have, each is listed whole under its pair" (
   for i, part in parts {
     expect part.count("×{Temper.all[i].needs}") == counts[i] and not part.contains("…")
     for _ in 0..counts[i] {
-      expect part.contains(" {letter(next_letter)} {pointer(Compass.all[i])} ")
+      expect part.contains(" {letter(next_letter)} {["►", "▼", "◄", "▲"][i]} ")
       next_letter += 1
     }
   }

@@ -182,6 +182,20 @@ test "pairs that haven't heard on tug the plow off its rows, and those that have
   expect stray([0, 8]) == 0
 }
 
+test "a pair tugs to the side that its heads were swung to" {
+  // South is on the right going east, and on the left going west.
+  (furrows, side) = each((8, Side.right), (9, Side.left))
+  var team = trained_team(furrows)
+  land = meadow()
+  while team.pairs[0].mind.head() is none { team.walk(land, 1) }
+  team.call_on()
+  while team.pairs[1].mind.head() is none { team.walk(land, 1) }
+  expect team.pairs[1].mind.head() == side
+
+  team.walk(land, 11)
+  expect team.pairs[1].pose.at.y == team.lead().at.y + 2 * pace
+}
+
 fn Team.turn_about_left(edit self, land: Field) {
   for _ in 0..2 { @call_turn(:left) }
   @walk(land, about_turn)
