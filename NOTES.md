@@ -7,6 +7,12 @@
   It's taken to mean both.
 - **Which turns are "recent"?** Here they're a pair's last few, however long ago it made them, and
   counting any that "on" made it forget.
+- **Is a warning on a pair's card enough when the field can't show it?** Where two pairs overlap with
+  swung heads, the field shows only the one nearer the lead. The alternative is to flash them in turn.
+- **May the map hide a little ground?** It draws two rows in one, so a furrow beside a hedge or a tree
+  can show as that, and a habit's letter covers two cells even if they were missed. The counts are
+  exact. The alternative is a full-size map that scrolls.
+- **Should capital letters make calls?** They don't, so with Caps Lock on only the arrows work.
 
 ## Rules that must always hold
 1. An ox turns unasked only where it remembers turning that way recently. Each turn counts once.
@@ -19,7 +25,8 @@
 
 ## Other rules
 - The plow turns four columns by two rows at a time. It's never lifted, so it plows through turns.
-- The sun waits for the first call. It also waits in a pause, and while the terminal is too small.
+- The sun waits for the first call other than whoa. It also waits in a pause, and while the terminal
+  is too small.
 - Left and right also start a standing team. They add up to an about-turn at most, counting any
   turn that the oxen began by themselves. The count starts again whenever the lead pair faces the way
   that it's been called, so a key that's held down keeps the team circling.
@@ -36,11 +43,9 @@
   Its heads still swing, but the bottom line advises "on" only for a warning that will end in a tug.
 - A turn that reverses out of another is remembered from where the pair first faces square.
 - A warning lasts nine steps, or as few as six just after a turn. With less room, the habit is skipped.
-- Where pairs overlap on the field, swung heads are drawn on top. If both are swung, the pair nearer
-  the lead shows, and the other's warning is still on its card.
+- Where pairs overlap on the field, swung heads are drawn on top.
 - "On" makes each pair that was warning forget the oldest turn behind that habit. Older turns last no
   longer for that. "On" doesn't stop a turn or a tug that has begun.
 - The map lists the habits that the team holds at sunset, and not those that it has lost.
-- A habit's letter marks where its turn begins, or the nearest free cell of its line. It covers the
-  ground there, even if that was missed.
+- A habit's letter marks where its turn begins, or the nearest free cell of its line.
 - Each field starts with an untrained team. Nothing is saved.

@@ -38,21 +38,24 @@ These hold on every field, whatever is called and when.
   steps of the place: from the lead back, 2 of its last 8, 3 of 10, 3 of 12 and 4 of 16. Places are
   measured along the furrow, on the lead pair's track.
 - **Memory.** A pair starts the day with none, and learns from each of its own steps along that track
-  once. A turn is remembered once, when it ends. No call adds a turn or makes one last longer.
+  once. A turn is remembered once, when it ends. No call adds a turn or makes one last longer. While
+  enough of its turns agree, a pair has a habit to that side from that direction.
+- **Tugs.** No pair tugs for a turn that the oxen between it and the lead have already made.
 - **Warning.** Before a turn or a tug, the pair's heads have been swung to that side for at least six
   steps that the team walked, and at least a second of the game's clock. A step takes at least
   0.15 seconds, and no call hurries one.
 - **Calls.** "On" straightens every head and leaves the team's aim alone. "Whoa" changes nothing
   about the team but stops it until the next call. Left and right move the aim a quarter turn to the
-  oxen's own left or right, unless they're already making an about-turn that way. The lead pair
-  turns toward the aim at every step, even against a hedge, and never otherwise.
+  oxen's own left or right, unless they're already making an about-turn that way. A team that
+  faces its aim takes two calls either way. The lead pair turns toward the aim at every step, even
+  against a hedge, and never otherwise.
 - **Score.** It's the number of cells that have a furrow. Plowing a cell adds one the first time and
   nothing after that, and changes no other cell. Furrows, hedges and trees last all day.
 - **Yoke and chain.** The two oxen of a pair are always in different cells, at most two columns and
   one row apart. Each pair is within five columns and two and a half rows of the one ahead, and the
   plow is within four columns and two rows of the last.
-- **Hedges.** No ox ever stands in a hedge or a tree. A step goes ahead whenever the lead pair has
-  room for it.
+- **Hedges.** No ox ever stands in a hedge or a tree. A step that's tried goes ahead whenever the
+  lead pair has room for it.
 - **Sunset.** Once the day has begun, each tick of the game's clock brings sunset nearer, and nothing
   is plowed after it.
 
@@ -64,8 +67,9 @@ at run time.
 - That the warning shows. Each pair's heads are checked on the field and on its card, for every
   direction and side.
 - That the game's clock keeps real time, and that each key makes its call.
-- That the team can always be called out of a corner.
-- That habits do form, help and mislead.
+- That a team that's been called on does take its steps, and can always be called out of a corner.
+- That a pair does act on a habit, how far it turns, and which way a tug moves it.
+- That habits help and mislead, that "on" weakens them, and when the screen advises it.
 - The shape of the fields, the plow's path and which cells it cuts.
 - All else that's drawn, including the score and the map.
 
