@@ -46,9 +46,9 @@ These hold on every field, whatever is called and when.
   0.15 seconds, and no call hurries one.
 - **Calls.** "On" straightens every head and leaves the team's aim alone. "Whoa" changes nothing
   about the team but stops it until the next call. Left and right move the aim a quarter turn to the
-  oxen's own left or right, unless they're already making an about-turn that way. A team that
-  faces its aim takes two calls either way. The lead pair turns toward the aim at every step, even
-  against a hedge, and never otherwise.
+  oxen's own left or right, unless they're already making an about-turn that way. With no turn left to
+  make, they always take two calls to one side. The lead pair turns toward the aim at every step,
+  even against a hedge, and never otherwise.
 - **Score.** It's the number of cells that have a furrow. Plowing a cell adds one the first time and
   nothing after that, and changes no other cell. Furrows, hedges and trees last all day.
 - **Yoke and chain.** The two oxen of a pair are always in different cells, at most two columns and

@@ -304,12 +304,14 @@ pub fn Team.step(edit self, land: Field) -> Progress {
         and (j == 0 or @pairs[j].pose.at.is_within(chain_length, @pairs[j - 1].pose.at))
     }
 
+    // No pair so far has begun a tug for a turn that's on the track ahead of it.
     invariant every j in 1..i {
       if (old @pairs)[j].tug is none and @pairs[j].tug is some(tug) {
         (old self).has_kept_from(tug.side, j)
       }
     }
 
+    // Each pair so far stands where it has room.
     invariant if (old self).fits_in(land) {
       every j in 0..i { is_open_around(land, @pairs[j].pose.at) }
     }
