@@ -21,6 +21,8 @@ It needs a terminal of at least 80 by 24. A taller one shows more of the field.
 the next field and `r` tries the same one again. If the map has many habits to list, it writes `L` and
 `R` for left and right, and `LL` and `RR` for about-turns.
 
+Keys are lower case, so with Caps Lock on only the arrows make calls.
+
 - **Swing early.** The plow is 13 columns behind the lead pair, and cuts every corner. Call a turn
   three or four columns short of the hedge, and come back for the headlands if there's light.
 - **Sidestep** a tree by calling one way and then quickly the other.
