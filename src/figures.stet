@@ -12,10 +12,10 @@ pub const alert = Style { color: :numbered(226), background: black, bold: true, 
 
 pub fn coat(pair: Pair) -> Color {
   match pair.mind.memory.temper {
-    :lead => :numbered(231)
-    :second => :numbered(223)
-    :third => :numbered(216)
-    :wheel => :numbered(250)
+    :quick => :numbered(231)
+    :lark => :numbered(223)
+    :duke => :numbered(216)
+    :stone => :numbered(250)
   }
 }
 

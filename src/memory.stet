@@ -1,13 +1,13 @@
 // What a pair of oxen remembers of its turns, and the habits that it draws from them.
 import ./geometry { Compass, Heading, Point, Pose, Side, about_turn, pace, quarter_turn }
 
-// A pair remembers its last `span` turns, and takes up a habit when `needs` of them agree. The
-// pairs at the back are slower to learn, and slower to forget.
+// A pair remembers its last `span` turns, and takes up a habit when `needs` of them agree. Each
+// is named for its left ox. The later ones are slower to learn, and slower to forget.
 pub table Temper | span: Size | needs: Size {
-  lead           | 8          | 2
-  second         | 10         | 3
-  third          | 12         | 3
-  wheel          | 16         | 4
+  quick          | 8          | 2
+  lark           | 10         | 3
+  duke           | 12         | 3
+  stone          | 16         | 4
 }
 
 // The claims about recent turns take their limits from that table, so it's held to the rules here.

@@ -12,21 +12,21 @@ fn Memory.turn_at(edit self, column: Int, from: Heading = 0, bend: Int = about_t
 fn Memory.habit_columns(self) -> List<Int> { @habits().map(habit => habit.place.x / pace) }
 
 test "a turn is remembered where it began, with its side and its size" {
-  var memory = Memory(:lead)
+  var memory = Memory(:quick)
   memory.turn_at(50, from: 6, bend: -3)
   expect memory.turns
     == [Turn { place: Point { x: 800, y: 64 }, facing: :west, side: :left, sweep: 3 }]
 }
 
 test "a sidestep isn't remembered" {
-  var memory = Memory(:lead)
+  var memory = Memory(:quick)
   memory.turn_at(50, bend: 2)
   memory.turn_at(52, from: 2, bend: -2)
   expect memory.turns.is_empty()
 }
 
 test "each pair needs its own number of turns, in any furrows, to form a habit" {
-  (temper, needs) = each((Temper.lead, 2), (Temper.second, 3), (Temper.third, 3), (Temper.wheel, 4))
+  (temper, needs) = each((Temper.quick, 2), (Temper.lark, 3), (Temper.duke, 3), (Temper.stone, 4))
   var memory = Memory(temper)
   for furrow in 0..needs {
     expect memory.habits().is_empty()
@@ -39,14 +39,14 @@ test "each pair needs its own number of turns, in any furrows, to form a habit" 
 test "turns agree only if they're within four steps, from the same direction, to the same side" {
   (column, from, bend, habits) =
     each((54, 0, 6, 1), (46, 12, 3, 1), (55, 0, 6, 0), (45, 0, 6, 0), (50, 6, 6, 0), (50, 0, -6, 0))
-  var memory = Memory(:lead)
+  var memory = Memory(:quick)
   memory.turn_at(50)
   memory.turn_at(column, from, bend)
   expect memory.habits().size == habits
 }
 
 test "an old habit lasts beside a new one until its turns are no longer recent" {
-  var memory = Memory(:lead)
+  var memory = Memory(:quick)
   for column in [50, 50, 40, 40, 40, 40, 40, 40] { memory.turn_at(column) }
   expect memory.habit_columns() == [50, 40]
   memory.turn_at(40)
@@ -54,7 +54,7 @@ test "an old habit lasts beside a new one until its turns are no longer recent" 
 }
 
 test "one turn a little short of a habit's place doesn't wipe the habit out" {
-  var memory = Memory(:wheel)
+  var memory = Memory(:stone)
   for column in [52, 52, 52, 52, 51, 51] { memory.turn_at(column) }
   expect memory.habit_columns() == [51]
   memory.turn_at(47)
@@ -62,7 +62,7 @@ test "one turn a little short of a habit's place doesn't wipe the habit out" {
 }
 
 test "doubt wears a habit down, and leaves the others" {
-  var memory = Memory(:lead)
+  var memory = Memory(:quick)
   for column in [40, 40, 50, 50, 50] { memory.turn_at(column) }
   habit = memory.habits()[1]
   memory.doubt(habit)
@@ -72,7 +72,7 @@ test "doubt wears a habit down, and leaves the others" {
 }
 
 test "forgetting newer turns doesn't keep older ones recent" {
-  var memory = Memory(:lead)
+  var memory = Memory(:quick)
   for column in [50, 50, 40] { memory.turn_at(column) }
   for _ in 0..6 {
     expect memory.habit_columns() == [50]
@@ -85,7 +85,7 @@ test "forgetting newer turns doesn't keep older ones recent" {
 
 test "a turn is a surprise unless it's near a habit" {
   (column, is_surprised) = each((48, false), (30, true))
-  var memory = Memory(:lead)
+  var memory = Memory(:quick)
   for _ in 0..2 { memory.turn_at(50) }
   expect not memory.is_surprised()
   memory.observe(Pose { at: Point { x: column * pace, y: 64 }, heading: 0 }, 1)
@@ -93,7 +93,7 @@ test "a turn is a surprise unless it's near a habit" {
 }
 
 test "a turn that reverses out of another counts from where the pair first faces square" {
-  var memory = Memory(:lead)
+  var memory = Memory(:quick)
   memory.turn_at(50, from: -2, bend: 8)
   expect memory.turns
     == [Turn { place: Point { x: 802, y: 66 }, facing: :east, side: :right, sweep: 6 }]

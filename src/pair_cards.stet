@@ -8,10 +8,10 @@ import ./team { Pair, Team }
 
 // The left ox comes first. By custom it has the shorter name, so that each knows its own.
 table names(temper: Temper) -> Str {
-  :lead   => "Quick & Nimble"
-  :second => "Lark & Linnet"
-  :third  => "Duke & Diamond"
-  :wheel  => "Stone & Solomon"
+  :quick => "Quick & Nimble"
+  :lark  => "Lark & Linnet"
+  :duke  => "Duke & Diamond"
+  :stone => "Stone & Solomon"
 }
 
 table horns(head: Side?) -> Str {

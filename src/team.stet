@@ -128,10 +128,10 @@ pub fn Team.new(plow: Point) -> Team {
   }
 
   pairs = [
-    Pair { pose: track[0], mind: Mind(:lead) },
-    Pair { pose: track[spacing], mind: Mind(:second) },
-    Pair { pose: track[2 * spacing], mind: Mind(:third) },
-    Pair { pose: track[3 * spacing], mind: Mind(:wheel) },
+    Pair { pose: track[0], mind: Mind(:quick) },
+    Pair { pose: track[spacing], mind: Mind(:lark) },
+    Pair { pose: track[2 * spacing], mind: Mind(:duke) },
+    Pair { pose: track[3 * spacing], mind: Mind(:stone) },
   ]
 
   Team { pairs, plow, track, aim: 0, last_straight: 0 }
