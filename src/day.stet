@@ -2,6 +2,7 @@
 import ./field { Field, Grain }
 import ./geometry { Cell, Point, Side }
 import ./layout { Seed }
+import ./roster { Roster }
 import ./team { PairIndex, Team, pair_count }
 
 // The game's clock ticks in beats.
@@ -78,11 +79,11 @@ spec fn Day.may_turn(self, pair: PairIndex, side: Side) -> Bool {
   @team.may_turn(pair, side) and @beats_warned(pair) >= 20
 }
 
-pub fn Day.new(seed: Seed) -> Day {
-  claim every pair in result.team.pairs { pair.mind.is_untrained() }
-  claim result.beats_left == beats_in_day
+pub fn Day.new(seed: Seed, roster: Roster = Roster.untrained()) -> Day {
+  claim result.team.is_fresh_from(roster)
+  claim result.beats_left == beats_in_day and result.gait is :at_gate
 
-  Day { field: layout.crooked_field(seed), team: Team.new(gate) }
+  Day { field: layout.crooked_field(seed), team: Team.new(gate, roster) }
 }
 
 pub fn Day.is_over(self) -> Bool { @beats_left == 0 }

@@ -50,6 +50,9 @@ pub type Memory {
 
 pub fn Memory.new(temper: Temper) -> Memory { Memory { temper } }
 
+// The memory after a night, which ends any turn that the pair hadn't finished.
+pub fn Memory.rested(self) -> Memory { Memory { temper: @temper, turns: @turns } }
+
 fn Turn.is_backed_by(self, remembered: Turn?) -> Bool {
   remembered is some(other) and @agrees_with(other)
 }

@@ -1,6 +1,6 @@
 // When a pair of oxen acts on a habit, and how it warns of that first.
 import ./geometry { Pose, Side, pace }
-import ./memory { Memory, Temper, Turn }
+import ./memory { Memory, Turn }
 
 // A pair swings its head this many steps before a habit's place. If it comes on the place with less
 // room than the least, it lets it go by.
@@ -21,11 +21,7 @@ pub type Mind { pub readonly memory: Memory, pub readonly urge: Urge = :calm }
   }
   claim every method except [observe] { @memory.has_only_forgotten(old @memory) }
 
-pub fn Mind.new(temper: Temper) -> Mind { Mind { memory: Memory(temper) } }
-
-pub spec fn Mind.is_untrained(self) -> Bool {
-  @urge is :calm and @memory.turns.is_empty() and @memory.making is none
-}
+pub fn Mind.new(take memory: Memory) -> Mind { Mind { memory } }
 
 // The side that the pair's heads are swung to.
 pub fn Mind.head(self) -> Side? {

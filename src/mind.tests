@@ -6,7 +6,7 @@ fn pose(column: Int, heading: Int = 0) -> Pose {
 
 // A lead pair that has turned right from the east in column 50, this many times.
 fn trained(times: Int) -> Mind {
-  var mind = Mind(:quick)
+  var mind = Mind(Memory(:quick))
   for _ in 0..times {
     mind.observe(pose(50), pose(50, 6))
     mind.observe(pose(50, 6), pose(49, 6))

@@ -26,19 +26,19 @@ table faces(head: Side?) -> Str {
   some(:right) => " ═══( oo)►══( oo)►"
 }
 
-pub fn title(pair: Pair) {
-  temper = pair.mind.memory.temper
-  ui.label(" {Int(temper) + 1} {names(temper)}", style: Style {
+// Pairs are numbered from the front.
+pub fn title(index: Int, pair: Pair) {
+  ui.label(" {index + 1} {names(pair.mind.memory.temper)}", style: Style {
     color: figures.coat(pair),
     bold: true,
   })
 }
 
 pub fn show(oxen: Team) {
-  for pair in oxen.pairs {
+  for index, pair in oxen.pairs {
     head = pair.mind.head()
     coat = Style { color: figures.coat(pair) }
-    title(pair)
+    title(index, pair)
     ui.label(horns(head), style: coat)
     ui.label(faces(head), style: coat)
     ui.label(

@@ -75,14 +75,16 @@ table pointer(facing: Compass) -> Str {
 fn list_pairs(pairs: [Pair], places: [Turn]) {
   rows_needed = pairs.sum(pair => 1 + max(1, pair.mind.memory.habits().size)) + pairs.size - 1
   ui.column(width: :fill, gap: 1, () => {
-    for pair in pairs {
-      ui.column(() => list_habits(pair, places, rows_needed > map_rows))
+    for index, pair in pairs {
+      ui.column(() => {
+        pair_cards.title(index, pair)
+        list_habits(pair, places, rows_needed > map_rows)
+      })
     }
   })
 }
 
 fn list_habits(pair: Pair, places: [Turn], is_crowded: Bool) {
-  pair_cards.title(pair)
   entries = pair.mind.memory.habits().map(habit => {
     place =
       places.find_where(place => place.agrees_with(habit)) else panic("every habit has a place")

@@ -1,5 +1,5 @@
 import ./geometry { Point, Pose, pace }
-import ./memory { Temper }
+import ./memory { Memory, Temper }
 import ./mind { Mind }
 
 fn map_of(land: Field, places: [Turn]) -> List<Text> {
@@ -63,7 +63,7 @@ fn pose(steps: Int, heading: Int) -> Pose {
 // A pair with this many habits, from as few turns as can be: two habits share the turns between
 // them. Each pair faces its own way, so that no two share a letter.
 fn pair_with(temper: Temper, habits: Int, bend: Int) -> Pair {
-  var mind = Mind(temper)
+  var mind = Mind(Memory(temper))
   heading = 3 * Int(temper)
   for habit in 0..habits {
     start = 20 * (habit / 2)

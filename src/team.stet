@@ -7,6 +7,7 @@ import ./geometry {
   Cell, Heading, Point, Pose, Side, about_turn, cell_height, cell_width, pace, quarter_turn,
 }
 import ./mind { Mind }
+import ./roster { Roster }
 
 pub const pair_count = 4
 
@@ -84,8 +85,16 @@ pub type Team {
   claim @pairs[0].mind.head() is none or @track[0].heading == @last_straight
   // **A turn that's over doesn't count.** A team that faces its aim takes two calls either way.
   claim @aim != @track[0].heading or @last_straight == @aim
-  // Each pair has its own temper, and counts down to the place that it warns of.
-  claim every i in 0..pair_count { Int(@pairs[i].mind.memory.temper) == i }
+  // Each pair has its own temper, and keeps its place in the team all day.
+  claim every i in 0..pair_count {
+    every j in 0..i { @pairs[i].mind.memory.temper != @pairs[j].mind.memory.temper }
+  }
+  claim every pub method {
+    every i in 0..pair_count {
+      @pairs[i].mind.memory.temper == (old @pairs)[i].mind.memory.temper
+    }
+  }
+  // Each pair counts down to the place that it warns of.
   claim every i in 0..pair_count { @pairs[i].is_on_course(@track[i * spacing]) }
   // Once a call has changed the aim, the turn is the player's.
   claim every pub method except [step] { @aim == old @aim or not @is_turning_unasked }
@@ -117,10 +126,19 @@ pub spec fn Team.is_lined_up_from(self, plow: Point) -> Bool {
     }
 }
 
+// Whether the team has just what's on a roster: no other turn, and no warning, tug or call.
+pub spec fn Team.is_fresh_from(self, roster: Roster) -> Bool {
+  @aim == @pairs[0].pose.heading and @unasked_turns == 0 and every i in 0..pair_count {
+    @pairs[i].mind.memory == roster.memories[i]
+      and @pairs[i].mind.urge is :calm
+      and @pairs[i].tug is none
+  }
+}
+
 // A team that stands in a line, facing east.
-pub fn Team.new(plow: Point) -> Team {
+pub fn Team.new(plow: Point, roster: Roster = Roster.untrained()) -> Team {
   claim result.is_lined_up_from(plow)
-  claim every pair in result.pairs { pair.mind.is_untrained() }
+  claim result.is_fresh_from(roster)
 
   var track = [Pose { at: plow, heading: 0 }; track_size]
   for i in 0..track_size {
@@ -128,10 +146,10 @@ pub fn Team.new(plow: Point) -> Team {
   }
 
   pairs = [
-    Pair { pose: track[0], mind: Mind(:quick) },
-    Pair { pose: track[spacing], mind: Mind(:lark) },
-    Pair { pose: track[2 * spacing], mind: Mind(:duke) },
-    Pair { pose: track[3 * spacing], mind: Mind(:stone) },
+    Pair { pose: track[0], mind: Mind(roster.memories[0]) },
+    Pair { pose: track[spacing], mind: Mind(roster.memories[1]) },
+    Pair { pose: track[2 * spacing], mind: Mind(roster.memories[2]) },
+    Pair { pose: track[3 * spacing], mind: Mind(roster.memories[3]) },
   ]
 
   Team { pairs, plow, track, aim: 0, last_straight: 0 }

@@ -1,5 +1,6 @@
 // A Session runs the view with no terminal.
 import ./geometry { Cell, Compass, Side, about_turn }
+import ./roster { Roster }
 
 data Screen { app: App, session: ui.Session }
 
@@ -334,4 +335,16 @@ test "u ends the day early, even in a pause, and then r or n begins a fresh one"
   expect screen.text().contains("missed")
   screen.press(key)
   expect screen.app == App.new(seed) and screen.text().contains("to begin")
+}
+
+test "cards and lists are numbered from the front, and a pair keeps its names and its color" {
+  var screen = Screen(), roster = Roster.untrained()
+  coats = screen.app.day.team.pairs.map(pair => figures.coat(pair))
+  roster.swap_with_lead(3)
+  screen.app.day = Day.new(7, roster)
+  screen.press(each("", "u"))
+  titles = screen.frame().runs().flat_map(runs => runs.filter(run => run.text.contains("&")))
+  expect titles.map(run => Text(run.text.trim()))
+    == ["1 Stone & Solomon", "2 Lark & Linnet", "3 Duke & Diamond", "4 Quick & Nimble"]
+  expect titles.map(run => run.style.color) == [3, 1, 2, 0].map(pair => coats[pair])
 }

@@ -1,0 +1,48 @@
+// The team between one day and the next: the order of its pairs, and what each remembers.
+import arrays
+import ./memory { Memory }
+import ./team { PairIndex, Team, pair_count }
+
+// The lead pair comes first.
+pub type Roster { pub readonly memories: [Memory; pair_count] }
+  // Each pair is there once, and isn't in the middle of a turn.
+  claim every i in 0..pair_count {
+    every j in 0..i { @memories[i].temper != @memories[j].temper }
+  }
+  claim every memory in @memories { memory.making is none }
+
+pub fn Roster.untrained() -> Roster {
+  claim every i in 0..pair_count {
+    Int(result.memories[i].temper) == i and result.memories[i].turns.is_empty()
+  }
+
+  Roster { memories: [Memory(:quick), Memory(:lark), Memory(:duke), Memory(:stone)] }
+}
+
+// Whether this has the team's pairs in the team's order, each with exactly the turns it remembers.
+pub spec fn Roster.matches(self, oxen: Team) -> Bool {
+  every i in 0..pair_count {
+    @memories[i].temper == oxen.pairs[i].mind.memory.temper
+      and @memories[i].turns == oxen.pairs[i].mind.memory.turns
+  }
+}
+
+// What a team keeps overnight.
+pub fn Roster.of(oxen: Team) -> Roster {
+  claim result.matches(oxen)
+
+  Roster { memories: arrays.map(oxen.pairs, pair => pair.mind.memory.rested()) }
+}
+
+// Whether a pair has changed places with the lead pair, and nothing else has changed.
+pub spec fn Roster.has_swapped(self, before: Roster, pair: PairIndex) -> Bool {
+  every i in 0..pair_count {
+    @memories[i] == before.memories[if i == 0 { pair } else if i == pair { 0 } else { i }]
+  }
+}
+
+pub fn Roster.swap_with_lead(edit self, pair: PairIndex) {
+  claim @has_swapped(old self, pair)
+
+  @memories.swap(0, pair)
+}
