@@ -2,6 +2,8 @@
 import ./day { Call, Day, beats_in_day }
 import ./geometry { Cell, Point, Pose, Side, about_turn }
 import ./layout { Seed }
+import ./season { Season }
+import ./team { PairIndex }
 
 fn lead(today: Day) -> Pose { today.team.pairs[0].pose }
 
@@ -100,14 +102,20 @@ fn Witness.see_unasked_turn(edit self, side: Side, from: Pose) {
 // three steps apart.
 data Onlooker { witnesses: List<Witness>, trail: Deque<Pose> }
 
-fn Onlooker.new(start: Pose) -> Onlooker {
-  var trail = Deque<Pose>()
+fn Onlooker.new() -> Onlooker {
+  tempers = [(8, 2), (10, 3), (12, 3), (16, 4)]
+  Onlooker { witnesses: tempers.map(((span, needs)) => Witness { span, needs }), trail: Deque() }
+}
+
+// Of the days before, only the turns that were finished count.
+fn Onlooker.come_to_gate(edit self, start: Pose) {
+  @trail = Deque()
   for back in 0..10 {
-    trail.push_back(Pose { ..start, at: start.at.minus(Point { x: 16 * back, y: 0 }) })
+    @trail.push_back(Pose { ..start, at: start.at.minus(Point { x: 16 * back, y: 0 }) })
   }
 
-  tempers = [(8, 2), (10, 3), (12, 3), (16, 4)]
-  Onlooker { witnesses: tempers.map(((span, needs)) => Witness { span, needs }), trail }
+  @witnesses =
+    @witnesses.map(seen => Witness { span: seen.span, needs: seen.needs, turns: seen.turns })
 }
 
 fn Onlooker.watch_beat(edit self, edit today: Day) {
@@ -139,10 +147,11 @@ fn Onlooker.watch_beat(edit self, edit today: Day) {
 // The plowman works for some beats, and then a stray call is made.
 data Slip { after: u8, call: Call }
 
-fn watch_day(seed: Seed, slips: [Slip]) -> Onlooker {
-  var today = Day.new(seed), slip = 0, since_slip = 0
-  var onlooker = Onlooker(lead(today))
-  while not today.is_over() {
+// Watches from the gate until this many beats of the day have gone.
+fn Onlooker.watch(edit self, edit today: Day, slips: [Slip], beats: Int) {
+  var slip = 0, since_slip = 0
+  @come_to_gate(lead(today))
+  while today.beats_left > beats_in_day - beats {
     for call in plowman_calls(today, true) { today.call(call) }
     since_slip += 1
     if slip < slips.size and since_slip > slips[slip].after {
@@ -151,10 +160,14 @@ fn watch_day(seed: Seed, slips: [Slip]) -> Onlooker {
     }
 
     score = today.field.score
-    onlooker.watch_beat(edit today)
+    @watch_beat(edit today)
     expect score <= today.field.score <= score + 8
   }
+}
 
+fn watch_day(seed: Seed, slips: [Slip]) -> Onlooker {
+  var today = Day.new(seed), onlooker = Onlooker()
+  onlooker.watch(edit today, slips, beats_in_day)
   expect today.field.score + today.field.missed() == Day.new(seed).field.missed()
   onlooker
 }
@@ -186,6 +199,48 @@ test "the onlooker does get to judge every pair" {
   for pair in 0..4 {
     expect days.any(seen => seen.witnesses[pair].unasked_turns > 0)
   }
+}
+
+// A pair is put in the lead, and then the team plows until it's unyoked.
+data Plan { lead: PairIndex, slips: List<Slip>, beats: Stint }
+type Stint = Int where 0 <= it <= 1500
+
+fn watch_season(seed: Seed, plans: [Plan]) -> Onlooker {
+  var season = Season.new(seed), onlooker = Onlooker()
+  for plan in plans {
+    season.swap_with_lead(plan.lead)
+    onlooker.witnesses.swap(0, plan.lead)
+
+    var today = season.dawn()
+    onlooker.watch(edit today, plan.slips, plan.beats)
+    today.unyoke()
+    season = season.after(today)
+
+    // Each pair keeps the last turns that it was seen to finish, apart from any that it forgot.
+    for i, witness in onlooker.witnesses {
+      (kept, seen) = (season.roster.memories[i].turns, witness.turns.last_items(witness.span))
+      expect kept.size == seen.size
+      for j, remembered in kept {
+        turn = remembered else continue
+        expect turn.place == seen[j].from.at and turn.side == seen[j].side
+      }
+    }
+  }
+
+  onlooker
+}
+
+test "all season and in any order, every unasked turn or tug has its warning and its own turns" (
+  seed: Seed,
+  plans: [Plan; 5],
+) {
+  _ = watch_season(seed, plans)
+}
+
+test "the onlooker does get to judge every pair in the lead, on what it learned the day before" {
+  first = Plan { lead: 0, slips: [], beats: 1300 }
+  second = Plan { lead: each(0..4), slips: [], beats: 150 }
+  expect watch_season(7, [first, second]).witnesses[0].unasked_turns > 0
 }
 
 // Whether two poses face the same way, within five steps of each other along that way.
