@@ -1,8 +1,17 @@
 // The state of the program. This module knows nothing about the screen.
 import ./day { Day }
 import ./layout { Seed }
+import ./season { Season }
+import ./team { PairIndex }
 
-pub data App { seed: Seed, day: Day, is_paused: Bool = false }
+pub data App {
+  seed: Seed,
+  day: Day,
+  is_paused: Bool = false,
+  // The season as it stood this morning. Today joins it only when the player goes on.
+  season: Season? = none,
+  is_morning: Bool = false,
+}
 
 pub fn App.new(seed: Seed) -> App {
   claim every pair in result.day.team.pairs {
@@ -12,4 +21,29 @@ pub fn App.new(seed: Seed) -> App {
   }
 
   App { seed, day: Day.new(seed) }
+}
+
+// Whether a season's next day is about to begin, with nothing left over from any other try.
+pub spec fn App.is_morning_of(self, season: Season) -> Bool {
+  @season == some(season) and @is_morning and @day.team.is_fresh_from(season.roster)
+}
+
+pub fn App.open(season: Season) -> App {
+  claim result.is_morning_of(season)
+
+  App { seed: season.field_on(season.days.size), day: season.dawn(), season, is_morning: true }
+}
+
+pub fn App.swap_with_lead(edit self, pair: PairIndex) {
+  require @is_morning
+  claim if old @season is some(before) {
+    @season is some(now)
+      and now.days == before.days
+      and now.roster.has_swapped(before.roster, pair)
+      and @is_morning_of(now)
+  }
+
+  var season = copy @season else panic("only a season has mornings")
+  season.swap_with_lead(pair)
+  self = App.open(season)
 }

@@ -3,11 +3,12 @@ import extra/term_ui as ui
 import extra/tui { Frame, Key, Style }
 import ./app { App }
 import ./day { Call, Day, beats_in_day }
+import ./field_map
 import ./figures
 import ./layout
 import ./pair_cards
 import ./scenery
-import ./sunset
+import ./season
 import ./team { Team }
 import ./field
 
@@ -37,11 +38,31 @@ pub fn show(edit app: App) {
     ui.row(() => {
       ui.spacer()
       ui.column(width: :fixed(width), height: :fixed(height), () => {
-        if app.day.is_over() { evening(edit app) } else { plowing(edit app) }
+        if app.is_morning {
+          morning(edit app)
+        } else if app.day.is_over() {
+          evening(edit app)
+        } else {
+          plowing(edit app)
+        }
       })
 
       ui.spacer()
     })
+  })
+}
+
+fn morning(edit app: App) {
+  for (key, pair) in [('2', 1), ('3', 2), ('4', 3)] {
+    if ui.is_pressed(:char(key)) { app.swap_with_lead(pair) }
+  }
+
+  if ui.is_pressed(:enter) { app.is_morning = false }
+
+  top_line(app)
+  field_map.show_morning(app.day)
+  ui.label("Enter to the gate   2/3/4 swap that pair with the lead   q quit", style: Style {
+    dim: true,
   })
 }
 
@@ -73,7 +94,7 @@ fn evening(edit app: App) {
   if ui.is_pressed(:char('n')) { app = App.new(app.seed % layout.field_count + 1) }
 
   top_line(app)
-  sunset.show(app.day)
+  field_map.show_sunset(app.day)
   ui.label("n next field   r this field again   q quit", style: Style { dim: true })
 }
 
@@ -81,16 +102,25 @@ fn top_line(app: App) {
   land = app.day.field
   ui.row(() => {
     ui.label("Field {app.seed}", style: Style { bold: true }, width: :fixed(12))
-    ui.label(sky(app.day), style: Style { color: :yellow }, width: :fixed(field.columns - 11))
+    if app.season is some(so_far) {
+      ui.label(
+        "Day {so_far.days.size + 1} of {season.length}",
+        style: Style { bold: true },
+        width: :fixed(12),
+      )
+    }
+
+    sky(app.day, if app.season is none { field.columns - 11 } else { field.columns - 23 })
     ui.label("Score {land.score} ({land.percent_plowed()}%)", style: Style { bold: true })
   })
 }
 
 // The sun crosses the top line from dawn to sunset.
-fn sky(today: Day) -> Text {
-  span = 35
+fn sky(today: Day, columns: Int) {
+  span = columns - 14
   ahead = (today.beats_left * span).ceil_div(beats_in_day)
-  "dawn {"·".repeat(span - ahead)}☼{"─".repeat(ahead)} sunset"
+  path = "dawn {"·".repeat(span - ahead)}☼{"─".repeat(ahead)} sunset"
+  ui.label(path, style: Style { color: :yellow }, width: :fixed(columns))
 }
 
 // Shows the rows around the lead pair.

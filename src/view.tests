@@ -1,6 +1,7 @@
 // A Session runs the view with no terminal.
 import ./geometry { Cell, Compass, Side, about_turn }
 import ./roster { Roster }
+import ./season { Season }
 
 data Screen { app: App, session: ui.Session }
 
@@ -347,4 +348,50 @@ test "cards and lists are numbered from the front, and a pair keeps its names an
   expect titles.map(run => Text(run.text.trim()))
     == ["1 Stone & Solomon", "2 Lark & Linnet", "3 Duke & Diamond", "4 Quick & Nimble"]
   expect titles.map(run => run.style.color) == [3, 1, 2, 0].map(pair => coats[pair])
+}
+
+fn Screen.open(so_far: Season) -> Screen {
+  var screen = Screen()
+  screen.app = App.open(so_far)
+  _ = screen.text()
+  screen
+}
+
+// What's beside the field or the map, without its blank lines.
+fn Screen.side_panel(edit self) -> Text {
+  beside = @text().lines()[1..21].map(line => {
+    Text(line.pad_end(width).char_list()[field.columns..].map(mark => "{mark}").join("").trim())
+  })
+
+  beside.filter(line => not line.is_empty()).join("\n")
+}
+
+fn Screen.order(edit self) -> List<Text> {
+  @side_panel().lines().filter(line => line.contains("&")).map(line => Text(line))
+}
+
+test "a season opens on a map, where the sun waits and calls do nothing until Enter" {
+  var screen = Screen.open(Season.new(7))
+  text = screen.text()
+  expect text.lines()[0].contains("Field 7     Day 1 of 5  dawn ☼")
+  expect text.count("no habits") == 4 and text.contains("Enter") and not text.contains("…")
+
+  screen.press("wads\x1b[A\x1b[Dpunr15")
+  screen.wait(20)
+  expect screen.app == App.open(Season.new(7))
+
+  screen.press("\r")
+  screen.wait(20)
+  expect screen.app.day == Day.new(7)
+  expect screen.text().contains("Day 1 of 5") and screen.text().contains("to begin")
+}
+
+test "2, 3 and 4 swap a pair with the lead on the morning map, and nowhere else" {
+  (keys, order) = each(("2", "LQDS"), ("3", "DLQS"), ("4", "SLDQ"), ("44", "QLDS"), ("24", "SQDL"))
+  var screen = Screen.open(Season.new(7))
+  for more in [keys, "\r2", "w3", "u4"] {
+    screen.press(more)
+    expect screen.order().map(title => Text(title[..3]))
+      == List.filled_by(4, i => "{i + 1} {order[i..i + 1]}")
+  }
 }

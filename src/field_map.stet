@@ -1,4 +1,4 @@
-// The map at the end of the day: the furrows, the missed ground and the team's habits.
+// The map at either end of the day: the furrows, the unplowed ground and the team's habits.
 import extra/term_ui as ui
 import extra/tui { Frame, Style }
 import ./day { Day }
@@ -15,16 +15,28 @@ const map_rows = field.rows / 2
 
 const missed_style = Style { color: :numbered(112) }
 
-pub fn show(today: Day) {
-  places = habit_places(today.team.pairs)
-  ui.row(height: :fixed(map_rows), () => {
-    ui.canvas(
-      width: :fixed(field.columns),
-      (edit frame) => draw_map(edit frame, today.field, places),
-    )
-    list_pairs(today.team.pairs, places)
-  })
+const habit_legend = " habit: facing, turn, × times remembered"
 
+// Habits' lines run over the sod in the morning, and over the furrows at sunset.
+type Hour = morning | sunset
+
+pub fn show_morning(today: Day) {
+  show_map(today, :morning)
+  ui.styled_text(
+    runs: [
+      tui.Run { text: "██", style: missed_style },
+      tui.Run { text: " {today.field.missed()} to plow   " },
+      tui.Run { text: "A", style: figures.alert },
+      tui.Run { text: habit_legend },
+    ],
+    wraps: false,
+  )
+
+  ui.label("Morning. The pair in front will turn the team, and the others can only tug.")
+}
+
+pub fn show_sunset(today: Day) {
+  show_map(today, :sunset)
   ui.styled_text(
     runs: [
       tui.Run { text: "══", style: scenery.style(:furrow(:level)) },
@@ -32,13 +44,24 @@ pub fn show(today: Day) {
       tui.Run { text: "██", style: missed_style },
       tui.Run { text: " {today.field.missed()} missed   " },
       tui.Run { text: "A", style: figures.alert },
-      tui.Run { text: " habit: facing, turn, × times remembered" },
+      tui.Run { text: habit_legend },
     ],
     wraps: false,
   )
 
   turns = today.team.unasked_turns.with_noun("turn", "turns")
   ui.label("{verdict(today.field.percent_plowed())} The oxen made {turns} unasked.")
+}
+
+fn show_map(today: Day, hour: Hour) {
+  places = habit_places(today.team.pairs)
+  ui.row(height: :fixed(map_rows), () => {
+    ui.canvas(
+      width: :fixed(field.columns),
+      (edit frame) => draw_map(edit frame, today.field, places, hour),
+    )
+    list_pairs(today.team.pairs, places)
+  })
 }
 
 table verdict(percent: Int) -> Str {
@@ -116,14 +139,14 @@ fn halves(land: Field, column: Int, map_row: Int) -> (Ground, Ground) {
   (land.at(Cell { column, row: 2 * map_row }), land.at(Cell { column, row: 2 * map_row + 1 }))
 }
 
-fn draw_map(edit frame: Frame, land: Field, places: [Turn]) {
+fn draw_map(edit frame: Frame, land: Field, places: [Turn], hour: Hour) {
   for row in 0..map_rows {
     for column in 0..field.columns {
       put_halves(edit frame, Cell { column, row }, halves(land, column, row))
     }
   }
 
-  for place in places { put_line(edit frame, land, place) }
+  for place in places { put_line(edit frame, land, place, hour) }
   put_letters(edit frame, places)
 }
 
@@ -158,12 +181,27 @@ fn line_of(habit: Turn) -> List<Cell> {
   }
 }
 
-fn put_line(edit frame: Frame, land: Field, habit: Turn) {
-  style = Style { color: figures.alert.color, background: scenery.shade(:furrow(:level)) }
+fn put_line(edit frame: Frame, land: Field, habit: Turn, hour: Hour) {
   for at in line_of(habit) {
-    if halves(land, at.column, at.row) is (:furrow(_), :furrow(_)) {
-      frame.put(at.column, at.row, if habit.facing is :east | :west { "┊" } else { "┈" }, style)
-    }
+    behind = ground_behind_line(land, habit, at, hour) else continue
+    style = Style { color: figures.alert.color, background: scenery.shade(behind) }
+    frame.put(at.column, at.row, if habit.facing is :east | :west { "┊" } else { "┈" }, style)
+  }
+}
+
+// None where the line doesn't show. At sunset it hides no missed ground. In the morning it stops
+// where it meets a hedge or a tree, and one that only runs beside it still colors the cell.
+fn ground_behind_line(land: Field, habit: Turn, at: Cell, hour: Hour) -> Ground? {
+  (upper, lower) = halves(land, at.column, at.row)
+  runs_beside =
+    habit.facing is :north | :south and land.is_open(Cell { ..at, row: habit.place.cell().row })
+
+  match (hour, upper, lower) {
+    (:sunset, :furrow(_), :furrow(_)) => upper
+    (:morning, :sod, :sod) => upper
+    (:morning, :sod, _) if runs_beside => lower
+    (:morning, _, :sod) if runs_beside => upper
+    else => none
   }
 }
 

@@ -2,9 +2,9 @@ import ./geometry { Point, Pose, pace }
 import ./memory { Memory, Temper }
 import ./mind { Mind }
 
-fn map_of(land: Field, places: [Turn]) -> List<Text> {
+fn map_of(land: Field, places: [Turn], hour: Hour = :sunset) -> List<Text> {
   var frame = Frame.new((field.columns, map_rows))
-  draw_map(edit frame, land, places)
+  draw_map(edit frame, land, places, hour)
   frame.text().lines().map(line => Text(line))
 }
 
@@ -22,6 +22,22 @@ test "a habit is a lettered line across the furrows, which hides no missed groun
   map = map_of(land, [habit])
   expect map[0].starts_with("▀▀▀▀") and map[1].starts_with("══┊═") and map[2].starts_with("══A═")
   expect map_of(land, [Turn { ..habit, facing: :north }])[2].starts_with("┈┈A┈")
+}
+
+test "in the morning, a line down the field stops at each hedge and tree" {
+  land =
+    Field(cell => if cell.row == 0 { :hedge } else if cell.row is 7 | 8 { :tree } else { :sod })
+  (y, top) = each((128, "▄┊A▀▄┊"), (256, "▄┊┊▀A┊"))
+  habit = Turn { place: Point { x: 40, y }, facing: :east, side: :right, sweep: 6 }
+  column = map_of(land, [habit], :morning).map(line => "{line.char_list()[2]}").join("")
+  expect column == top + "┊".repeat(14)
+}
+
+test "in the morning, a line across the field shows wherever its own row is open" {
+  land = Field(cell => if cell.row == 0 or cell.column == 4 { :hedge } else { :sod })
+  (y, line) = each((48, "┈┈A┈#┈"), (16, "▄▄A▄#▄"))
+  habit = Turn { place: Point { x: 40, y }, facing: :north, side: :right, sweep: 3 }
+  expect map_of(land, [habit], :morning)[0].replace("%", "#").starts_with(line)
 }
 
 test "two habits that begin at one place each have a letter on the map" {
