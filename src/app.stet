@@ -28,6 +28,7 @@ pub spec fn App.is_morning_of(self, season: Season) -> Bool {
   @season == some(season) and @is_morning and @day.team.is_fresh_from(season.roster)
 }
 
+// A season that's finished has no use for the day that this sets out.
 pub fn App.open(season: Season) -> App {
   claim result.is_morning_of(season)
 
@@ -46,4 +47,34 @@ pub fn App.swap_with_lead(edit self, pair: PairIndex) {
   var season = copy @season else panic("only a season has mornings")
   season.swap_with_lead(pair)
   self = App.open(season)
+}
+
+// The season with today in it, once the sun has set. It's what is saved, and what tomorrow opens.
+pub fn App.season_tonight(self) -> Season? {
+  require @day.is_over()
+  claim match @season {
+    some(before) => result is some(now) and now.follows(before, @day)
+    none => result is none
+  }
+
+  @season.map(so_far => so_far.after(@day))
+}
+
+// Goes on from sunset to the next field.
+pub fn App.go_on(edit self) {
+  require @day.is_over()
+  claim if (old self).season_tonight() is some(season) { @is_morning_of(season) }
+
+  self = if @season_tonight() is some(season) {
+    App.open(season)
+  } else {
+    App.new(@seed % layout.field_count + 1)
+  }
+}
+
+// Goes back to the start of the day. **The try that's replaced leaves nothing behind.**
+pub fn App.replay(edit self) {
+  claim if old @season is some(season) { @is_morning_of(season) }
+
+  self = if @season is some(season) { App.open(season) } else { App.new(@seed) }
 }

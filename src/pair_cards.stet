@@ -7,7 +7,7 @@ import ./memory { Temper }
 import ./team { Pair, Team }
 
 // The left ox comes first. By custom it has the shorter name, so that each knows its own.
-table names(temper: Temper) -> Str {
+pub table names(temper: Temper) -> Str {
   :quick => "Quick & Nimble"
   :lark  => "Lark & Linnet"
   :duke  => "Duke & Diamond"

@@ -5,10 +5,10 @@ import ./app { App }
 import ./day { Call, Day, beats_in_day }
 import ./field_map
 import ./figures
-import ./layout
+import ./harvest
 import ./pair_cards
 import ./scenery
-import ./season
+import ./season { Season }
 import ./team { Team }
 import ./field
 
@@ -38,7 +38,9 @@ pub fn show(edit app: App) {
     ui.row(() => {
       ui.spacer()
       ui.column(width: :fixed(width), height: :fixed(height), () => {
-        if app.is_morning {
+        if app.season is some(year) and year.is_finished() {
+          harvest_home(year)
+        } else if app.is_morning {
           morning(edit app)
         } else if app.day.is_over() {
           evening(edit app)
@@ -61,9 +63,7 @@ fn morning(edit app: App) {
 
   top_line(app)
   field_map.show_morning(app.day)
-  ui.label("Enter to the gate   2/3/4 swap that pair with the lead   q quit", style: Style {
-    dim: true,
-  })
+  show_keys("Enter to the gate   2/3/4 swap that pair with the lead   q quit")
 }
 
 fn plowing(edit app: App) {
@@ -84,19 +84,30 @@ fn plowing(edit app: App) {
   })
 
   ui.label(if app.is_paused { "Paused. Press p to go on." } else { news(app.day) })
-  ui.label("←/a left   →/d right   ↑/w on   ↓/s whoa   p pause   u unyoke   q quit", style: Style {
-    dim: true,
-  })
+  show_keys("←/a left   →/d right   ↑/w on   ↓/s whoa   p pause   u unyoke   q quit")
 }
 
 fn evening(edit app: App) {
-  if ui.is_pressed(:char('r')) { app = App.new(app.seed) }
-  if ui.is_pressed(:char('n')) { app = App.new(app.seed % layout.field_count + 1) }
+  if ui.is_pressed(:char('r')) { return app.replay() }
+  if ui.is_pressed(:char('n')) { return app.go_on() }
 
   top_line(app)
   field_map.show_sunset(app.day)
-  ui.label("n next field   r this field again   q quit", style: Style { dim: true })
+  tonight = app.season_tonight() else return show_keys("n next field   r this field again   q quit")
+  ui.row(() => {
+    show_keys("n {if tonight.is_finished() { "harvest" } else { "next day" }}   r replay   q quit")
+    ui.spacer()
+    ui.label("Season total {tonight.total()}", style: Style { bold: true })
+  })
 }
+
+fn harvest_home(year: Season) {
+  harvest.show(year)
+  ui.label("")
+  show_keys("q quit")
+}
+
+fn show_keys(keys: Str) { ui.label(keys, style: Style { dim: true }) }
 
 fn top_line(app: App) {
   land = app.day.field

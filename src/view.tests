@@ -1,7 +1,7 @@
 // A Session runs the view with no terminal.
 import ./geometry { Cell, Compass, Side, about_turn }
 import ./roster { Roster }
-import ./season { Season }
+import ./team { Pair }
 
 data Screen { app: App, session: ui.Session }
 
@@ -394,4 +394,179 @@ test "2, 3 and 4 swap a pair with the lead on the morning map, and nowhere else"
     expect screen.order().map(title => Text(title[..3]))
       == List.filled_by(4, i => "{i + 1} {order[i..i + 1]}")
   }
+}
+
+// Plays the ticket's lesson as far as the calls for its last about-turn.
+fn Screen.begin_lesson(edit self) {
+  @press("\rw")
+  for (column, keys) in [(40, "dd"), (20, "aa"), (40, "dd")] {
+    @walk_to(column)
+    @press(keys)
+  }
+}
+
+fn Screen.unyoke_at(edit self, column: Int) {
+  @walk_to(column)
+  @press("u")
+}
+
+fn after_lesson() -> Screen {
+  var screen = Screen.open(Season.new(7))
+  screen.begin_lesson()
+  screen.unyoke_at(25)
+  screen
+}
+
+fn Screen.shows(edit self, texts: [Str]) -> Bool {
+  text = @text()
+  texts.all(wanted => text.contains(wanted)) and not text.contains("…")
+}
+
+// The columns of the map that have a habit's line or the letter A.
+fn Screen.line_columns(edit self) -> Set<Int> {
+  var columns = Set<Int>()
+  for line in @text().lines()[1..21] {
+    for column, mark in line.char_list().first_items(field.columns) {
+      if mark is '┊' | '┈' | 'A' { columns.add(column) }
+    }
+  }
+
+  columns
+}
+
+// Plays without drawing until something is true of a pair, and returns the column where it last
+// wasn't and the one where it is.
+fn Screen.walk_until(edit self, pair: Int, is_so: fn(Pair) -> Bool) -> (Int, Int) {
+  loop {
+    was = @app.day.team.pairs[pair].pose.at.cell().column
+    @app.day.tick()
+    expect not @app.day.is_over()
+    if is_so(@app.day.team.pairs[pair]) {
+      return (was, @app.day.team.pairs[pair].pose.at.cell().column)
+    }
+  }
+}
+
+// The ticket's first case, from the second morning to its sunset.
+fn Screen.expect_second_day(edit self) {
+  expect @shows(["Field 8 ", "Day 2 of 5", "Enter"]) and @line_columns() == Set.of([40])
+  expect @side_panel().starts_with("1 Quick & Nimble\nA ► about right ×2\n2 Lark")
+  expect @text().count("no habits") == 3 and @text().count("┊") >= 12
+
+  @press("\rw")
+  expect @walk_until(0, pair => pair.mind.head() == :right).1 == 31
+  expect @walk_until(0, pair => pair.pose.heading == 1).0 == 40
+  @unyoke_at(25)
+  expect @shows(["Score 76 ", "Season total 224", "1 turn unasked"])
+  expect @text().count("► about right ×3") == 3
+  expect @side_panel().ends_with("4 Stone & Solomon\nno habits")
+}
+
+test "what the team learns one day, it does unasked the next" {
+  var screen = after_lesson()
+  expect screen.shows(["Day 1 of 5", "Score 148 ", "Season total 148", "n next day"])
+  screen.press("n")
+  screen.expect_second_day()
+}
+
+test "a pair that's moved to the back keeps its habit, and can only tug" {
+  var screen = after_lesson()
+  screen.press("n4")
+  order = screen.order()
+  expect order == ["1 Stone & Solomon", "2 Lark & Linnet", "3 Duke & Diamond", "4 Quick & Nimble"]
+  expect screen.side_panel().ends_with("4 Quick & Nimble\nA ► about right ×2")
+
+  screen.press("\rw")
+  expect screen.walk_until(3, pair => pair.mind.head() == :right).1 == 31
+  expect screen.lit_cells().size == 2 and screen.card(3).contains("right in 9")
+  expect screen.walk_until(3, pair => pair.tug?.side == :right).0 == 40
+  screen.press("2")
+  screen.wait(50)
+  expect screen.app.day.gait is :balked and screen.order() == order
+  expect screen.app.day.team.pairs[0].pose.at.cell() == Cell { column: 54, row: 2 }
+
+  screen.press("un")
+  expect screen.shows(["Day 3 of 5"]) and screen.order() == order
+}
+
+test "a turn that's cut short by unyoking teaches nothing" {
+  var screen = Screen.open(Season.new(7))
+  screen.begin_lesson()
+  screen.drive("", each(1..about_turn))
+  screen.press("un")
+  expect screen.text().count("no habits") == 4 and screen.line_columns().is_empty()
+
+  screen.press("\rw")
+  while screen.app.day.gait is not :balked {
+    screen.app.day.tick()
+    expect screen.app.day.team.pairs.all(
+      pair => pair.mind.head() is none and pair.pose.heading == 0
+    )
+  }
+}
+
+test "a replay replaces the earlier try, even if it's worse" {
+  var screen = after_lesson()
+  screen.press("r")
+  expect screen.app == App.open(Season.new(7))
+  screen.press(each("\ru", "\rpu"))
+  expect screen.shows(["Day 1 of 5", "Season total 0"])
+  screen.press("n")
+  expect screen.shows(["Day 2 of 5"]) and screen.text().count("no habits") == 4
+  expect not screen.app.is_paused
+}
+
+test "a replay has that morning's memories and the order that was chosen" {
+  var screen = after_lesson()
+  screen.press("n3")
+  morning = screen.app
+  screen.begin_lesson()
+  screen.unyoke_at(25)
+  screen.press("r")
+  expect screen.app == morning
+
+  screen.press("3")
+  screen.expect_second_day()
+}
+
+// The words of each line, with one space between them.
+fn Screen.rows(edit self) -> List<Text> {
+  @text().lines().map(line => line.words().list().join(" ")).filter(line => not line.is_empty())
+}
+
+test "after five days there's a table, where only q does anything" {
+  var screen = Screen.open(Season.new(9998))
+  screen.press("\run\run\run\run\ru")
+  expect screen.shows(["Day 5 of 5", "n harvest"])
+  screen.press(each("n", "r\run"))
+  screen.press("nr234\rwpu")
+  expect screen.rows() == [
+    "Harvest",
+    "Day Field Score Plowed Unasked turns Lead pair",
+    "1 9998 0 0% 0 Quick & Nimble",
+    "2 9999 0 0% 0 Quick & Nimble",
+    "3 1 0 0% 0 Quick & Nimble",
+    "4 2 0 0% 0 Quick & Nimble",
+    "5 3 0 0% 0 Quick & Nimble",
+    "Total 0",
+    "q quit",
+  ]
+
+  screen.press("q")
+  expect screen.session.has_quit()
+}
+
+test "the table has each day's own figures and lead pair" {
+  var screen = after_lesson()
+  screen.press("n")
+  screen.expect_second_day()
+  screen.press("n4\run\run2\run")
+  expect screen.rows()[2..8] == [
+    "1 7 148 8% 0 Quick & Nimble",
+    "2 8 76 4% 1 Quick & Nimble",
+    "3 9 0 0% 0 Stone & Solomon",
+    "4 10 0 0% 0 Stone & Solomon",
+    "5 11 0 0% 0 Lark & Linnet",
+    "Total 224",
+  ]
 }
