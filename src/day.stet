@@ -32,6 +32,8 @@ pub type Day {
   beats_to_next_step: Size = 0,
 }
   claim @team.fits_in(@field)
+  // So a day can't end with a season that would be refused when it's opened.
+  claim @team.remembers_only_the_field()
   // A furrow stays a furrow, so it can't score again, and hedges and trees stay as they are.
   claim every method { @field.is_only_plowed_since(old @field) }
   // Nothing puts the sun back or makes it wait again, and nothing is plowed once it has set.

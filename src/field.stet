@@ -1,5 +1,5 @@
 // The ground, and the score for plowing it.
-import ./geometry { Cell }
+import ./geometry { Cell, Point, cell_height, cell_width }
 
 pub const columns = 60
 pub const rows = 40
@@ -24,6 +24,11 @@ pub fn Field.new(ground_at: fn(Cell) -> Ground) -> Field {
   })
 
   Field { cells, score: cells.count(ground => ground is :furrow(_)) }
+}
+
+// Whether a point is within the edges of a field, even if it's in a hedge or a tree.
+pub fn has_point(at: Point) -> Bool {
+  0 <= at.x < columns * cell_width and 0 <= at.y < rows * cell_height
 }
 
 fn index_of(cell: Cell) -> Int? {

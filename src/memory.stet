@@ -1,4 +1,6 @@
 // What a pair of oxen remembers of its turns, and the habits that it draws from them.
+import json { Json }
+import ./field
 import ./geometry { Compass, Heading, Point, Pose, Side, about_turn, pace, quarter_turn }
 
 // A pair remembers its last `span` turns, and takes up a habit when `needs` of them agree. Each
@@ -42,13 +44,29 @@ pub type Memory {
   pub readonly temper: Temper,
   // The pair's last turns, with the oldest first. One that it has been made to forget leaves a gap,
   // so that the turns before it still grow old.
-  pub readonly turns: List<Turn?> = [],
+  pub readonly turns: List<Turn?>,
   // The turn that the pair is in the middle of.
   pub readonly making: Turn? = none,
 }
   claim @turns.size <= @temper.span
+  // A sidestep isn't remembered.
+  claim every remembered in @turns {
+    if remembered is some(turn) { turn.sweep >= 3 }
+  }
 
-pub fn Memory.new(temper: Temper) -> Memory { Memory { temper } }
+pub Memory is Json { skip making }
+
+pub fn Memory.new(temper: Temper) -> Memory { Memory { temper, turns: [] } }
+
+// Whether each turn that the pair remembers, or is making, began within the edges of a field.
+pub fn Memory.is_within_field(self) -> Bool {
+  @turns.all(turn => is_within_field(turn)) and is_within_field(@making)
+}
+
+fn is_within_field(remembered: Turn?) -> Bool {
+  turn = remembered else return true
+  field.has_point(turn.place)
+}
 
 // The memory after a night, which ends any turn that the pair hadn't finished.
 pub fn Memory.rested(self) -> Memory { Memory { temper: @temper, turns: @turns } }

@@ -1,5 +1,6 @@
 // The team between one day and the next: the order of its pairs, and what each remembers.
 import arrays
+import json { Json }
 import ./memory { Memory }
 import ./team { PairIndex, Team, pair_count }
 
@@ -9,7 +10,9 @@ pub type Roster { pub readonly memories: [Memory; pair_count] }
   claim every i in 0..pair_count {
     every j in 0..i { @memories[i].temper != @memories[j].temper }
   }
-  claim every memory in @memories { memory.making is none }
+  claim every memory in @memories { memory.making is none and memory.is_within_field() }
+
+pub Roster is Json
 
 pub fn Roster.untrained() -> Roster {
   claim every i in 0..pair_count {
@@ -29,6 +32,7 @@ pub spec fn Roster.matches(self, oxen: Team) -> Bool {
 
 // What a team keeps overnight.
 pub fn Roster.of(oxen: Team) -> Roster {
+  proved require oxen.remembers_only_the_field()
   claim result.matches(oxen)
 
   Roster { memories: arrays.map(oxen.pairs, pair => pair.mind.memory.rested()) }

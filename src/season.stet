@@ -1,4 +1,5 @@
 // Five days with one team, on five fields in a row.
+import json { Json }
 import ./day { Day }
 import ./field
 import ./layout { Seed }
@@ -25,6 +26,8 @@ pub type Season {
   claim @days.size <= length
   // A team brings nothing to its first day.
   claim @days.size > 0 or every memory in @roster.memories { memory.turns.is_empty() }
+
+pub Season is Json { is_saved = true }
 
 pub fn Season.new(first_field: Seed) -> Season {
   claim result.first_field == first_field and result.days.is_empty()

@@ -203,6 +203,10 @@ pub spec fn Team.fits_in(self, land: Field) -> Bool {
     and every i in 0..track_size { is_open_around(land, @track[i].at) }
 }
 
+pub spec fn Team.remembers_only_the_field(self) -> Bool {
+  every i in 0..pair_count { @pairs[i].mind.memory.is_within_field() }
+}
+
 // Whether a pair can stand here, whichever way it faces.
 fn has_room(land: Field, at: Point) -> Bool {
   claim result == is_open_around(land, at)

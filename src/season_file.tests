@@ -1,0 +1,81 @@
+import system { FakeDisk, FakeLog }
+import ./day { Call }
+import ./layout
+import ./team { PairIndex }
+
+with Fs, Disk, FileInfo, FileControl = FakeDisk.new(), Log = FakeLog.new()
+
+// A season as this version saves it, which later ones have to open.
+const saved = [
+  `{"first_field":7,"days":[{"score":148,"percent_plowed":8,"unasked_turns":0,"lead":"quick"}],`,
+  `"roster":{"memories":[{"temper":"quick","turns":[null,`,
+  `{"place":{"x":648,"y":64},"facing":"east","side":"right","sweep":6}]},`,
+  `{"temper":"lark","turns":[]},{"temper":"duke","turns":[]},{"temper":"stone","turns":[]}]}}`,
+].join("")
+
+fn read_text(text: Str) -> Season {
+  Fs.files["season"] = copy text.bytes
+  read("season")
+}
+
+test "a saved season opens with its scores, its turns and the gaps between them" {
+  year = read_text(saved)
+  expect year.total() == 148 and year.field_on(year.days.size) == 8
+  expect year.roster.memories[0].turns.map(turn => turn?.place.x) == [none, some(648)]
+  expect json.encode(year) == saved
+}
+
+test "no part of a season is a season" {
+  for size in 0..saved.size { expect read_text(saved[..size]) fails NotASeason {} }
+  expect read_text(each("hello", `{}`, saved + saved)) fails NotASeason {}
+}
+
+test "a season that couldn't have been played is refused" {
+  outcome = `{"score":148,"percent_plowed":8,"unasked_turns":0,"lead":"quick"}`
+  (good, bad) = each<(Text, Text)>(
+    (`"first_field":7`, `"first_field":0`),
+    (`"first_field":7`, `"first_field":10000`),
+    (`"first_field":7`, `"first_field":7,"weather":"wet"`),
+    (outcome, ""),
+    (outcome, List.filled(6, outcome).join(",")),
+    ("148", "-1"),
+    ("148", "2401"),
+    (":8,", ":101,"),
+    ("duke", "lark"),
+    (`{"temper":"duke","turns":[]},`, ""),
+    (`"duke","turns":[]`, `"duke"`),
+    ("null,", "null,".repeat(8)),
+    ("648", "-1"),
+    ("648", "960"),
+    ("648", "9223372036854775807"),
+    (`"y":64`, `"y":1280`),
+    (`"sweep":6`, `"sweep":2`),
+  )
+
+  expect read_text(saved.replace(good, bad)) fails NotASeason {}
+}
+
+// A pair is put in the lead, and then each call is followed by some beats.
+data Plan { lead: PairIndex, calls: List<(Call, u8)> }
+
+test "whatever is played, each sunset's season is read back as it was" (
+  seed: layout.Seed,
+  plans: [Plan; 5],
+) {
+  var year = Season.new(seed)
+  create("season", year)
+  expect read("season") == year
+  for plan in plans {
+    year.swap_with_lead(plan.lead)
+    var today = year.dawn()
+    for (call, beats) in plan.calls {
+      today.call(call)
+      for _ in 0..beats { today.tick() }
+    }
+
+    today.unyoke()
+    year = year.after(today)
+    save("season", year)
+    expect read("season") == year
+  }
+}
