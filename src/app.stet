@@ -11,6 +11,7 @@ pub data App {
   // The season as it stood this morning. Today joins it only when the player goes on.
   season: Season? = none,
   is_morning: Bool = false,
+  has_save_failed: Bool = false,
 }
 
 pub fn App.new(seed: Seed) -> App {

@@ -3,7 +3,7 @@ import io
 import json
 import ./season { Season }
 
-// No season comes near this size. It stops a wrong file, such as a device, from filling the memory.
+// No season comes near this size. It stops a wrong file from filling the memory.
 const max_bytes = 1 << 20
 
 pub data NotASeason {}
@@ -13,6 +13,8 @@ pub proof fn reads_back(year: Season) { claim json.decode_saved<Season>(json.enc
 
 // Reading tests the claims of Season, Roster and Memory, so it refuses what breaks one.
 pub fn read(path: Path) -> Season {
+  // A pipe or a device could keep the read waiting, and couldn't be saved to.
+  if io.stat(path) is some(stat) and stat.kind is not :file { fail NotASeason {} }
   json.decode_saved<Season>(io.read(path, max_bytes)) catch json.Error(_) { fail NotASeason {} }
 }
 

@@ -30,6 +30,11 @@ test "no part of a season is a season" {
   expect read_text(each("hello", `{}`, saved + saved)) fails NotASeason {}
 }
 
+test "a device isn't a season, whatever it gives" {
+  Fs.files["/dev/season"] = copy saved.bytes
+  expect read("/dev/season") fails NotASeason {}
+}
+
 test "a season that couldn't have been played is refused" {
   outcome = `{"score":148,"percent_plowed":8,"unasked_turns":0,"lead":"quick"}`
   (good, bad) = each<(Text, Text)>(

@@ -25,8 +25,9 @@ const call_keys: [(Key, Char, Call); 4] = [
   (:down, 's', :whoa),
 ]
 
-// This runs again after every key or timer, so the state changes only inside a handler.
-pub fn show(edit app: App) {
+// This runs again after every key or timer, so the state changes only inside a handler. `save`
+// is called once at each sunset of a season, and returns whether it worked.
+pub fn show(edit app: App, save: fn(Season) -> Bool) {
   if ui.is_pressed(:char('q')) { ui.quit() }
   ui.with_size((columns, rows) => {
     // The day waits while the player can't see it.
@@ -45,7 +46,7 @@ pub fn show(edit app: App) {
         } else if app.day.is_over() {
           evening(edit app)
         } else {
-          plowing(edit app)
+          plowing(edit app, save)
         }
       })
 
@@ -66,7 +67,7 @@ fn morning(edit app: App) {
   show_keys("Enter to the gate   2/3/4 swap that pair with the lead   q quit")
 }
 
-fn plowing(edit app: App) {
+fn plowing(edit app: App, save: fn(Season) -> Bool) {
   if ui.is_pressed(:char('p')) { app.is_paused = not app.is_paused }
   if ui.is_pressed(:char('u')) { app.day.unyoke() }
   if not app.is_paused {
@@ -75,6 +76,11 @@ fn plowing(edit app: App) {
     }
 
     if ui.every("beat", day.beat) { app.day.tick() }
+  }
+
+  // The day has just ended, since the next pass will be the evening's.
+  if app.day.is_over() and app.season_tonight() is some(tonight) {
+    app.has_save_failed = not save(tonight)
   }
 
   top_line(app)
@@ -96,6 +102,8 @@ fn evening(edit app: App) {
   tonight = app.season_tonight() else return show_keys("n next field   r this field again   q quit")
   ui.row(() => {
     show_keys("n {if tonight.is_finished() { "harvest" } else { "next day" }}   r replay   q quit")
+    ui.spacer()
+    if app.has_save_failed { ui.label(" The day wasn't saved. ", style: figures.alert) }
     ui.spacer()
     ui.label("Season total {tonight.total()}", style: Style { bold: true })
   })

@@ -3,7 +3,7 @@ import ./geometry { Cell, Compass, Side, about_turn }
 import ./roster { Roster }
 import ./team { Pair }
 
-data Screen { app: App, session: ui.Session }
+data Screen { app: App, session: ui.Session, saves: List<Season> = [], can_save: Bool = true }
 
 fn Screen.new(size: (Int, Int) = (80, 24)) -> Screen {
   var screen = Screen { app: App.new(7), session: ui.Session.new(size) }
@@ -12,7 +12,12 @@ fn Screen.new(size: (Int, Int) = (80, 24)) -> Screen {
 }
 
 fn Screen.frame(edit self) -> Frame {
-  @session.render((edit provider) => with ui.View = edit provider { show(edit @app) })
+  @session.render((edit provider) => with ui.View = edit provider {
+    show(edit @app, year => {
+      if @can_save { @saves.push(year) }
+      @can_save
+    })
+  })
 }
 
 fn Screen.text(edit self) -> Text { @frame().text() }
@@ -569,4 +574,38 @@ test "the table has each day's own figures and lead pair" {
     "5 11 0 0% 0 Lark & Linnet",
     "Total 224",
   ]
+}
+
+test "a day is saved once, as soon as it ends, and opens as the morning that n gives" {
+  var screen = Screen.open(Season.new(7))
+  screen.press("4")
+  screen.begin_lesson()
+  while screen.app.day.beats_left > 1 { screen.app.day.tick() }
+  expect screen.shows(["Day 1 of 5"]) and screen.saves.is_empty()
+
+  if each(true, false) { screen.wait(1) } else { screen.press(each("u", "pu")) }
+  expect screen.saves.size == 1 and not screen.text().contains("saved")
+  screen.wait(5)
+  screen.press("uwn")
+  expect screen.saves.size == 1 and screen.app == App.open(screen.saves[0])
+}
+
+test "a day that wasn't saved says so, and is saved with the next" {
+  var screen = Screen.open(Season.new(7))
+  screen.can_save = false
+  screen.begin_lesson()
+  screen.unyoke_at(25)
+  expect screen.shows(["The day wasn't saved", "Season total 148", "n next day", "q quit"])
+
+  screen.can_save = true
+  screen.press("n")
+  screen.expect_second_day()
+  expect not screen.text().contains("saved") and screen.saves.map(year => year.total()) == [224]
+}
+
+test "without a season nothing is saved, and a season's keys do nothing" {
+  var screen = Screen()
+  screen.press("2\r3wu4\rn")
+  expect screen.saves.is_empty() and screen.app == App.new(8)
+  expect not screen.text().contains("Day")
 }

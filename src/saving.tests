@@ -1,0 +1,189 @@
+// These tests run whole seasons through the real main, on a simulated machine with a disk.
+import extra/tui
+import server/scenarios {
+  HostProcess, becomes_true, main_host, read_file, run_command, set_disk_fault, start_command, wait,
+  write_file,
+}
+import ./main
+
+data Game { process: HostProcess, pane: tui.Pane, bytes_shown: Size = 0 }
+
+fn Game.new(arguments: Str, expected: Str) -> Game {
+  process = start_command("--season oxen.json {arguments}", has_terminal: true)
+  var game = Game { process, pane: tui.Pane.new(80, 24, 0) }
+  game.press("", expected)
+  game
+}
+
+fn Game.screen(edit self) -> Text {
+  output = @process.terminal_output()
+  _ = @pane.push(output.bytes[@bytes_shown..])
+  @bytes_shown = output.size
+  @pane.frame(0).text()
+}
+
+// Types the keys, and waits for the screen to show the text.
+fn Game.press(edit self, keys: Str, expected: Str) {
+  @process.type_text(keys)
+  expect becomes_true(1s, () => @screen().contains(expected))
+}
+
+fn Game.quit(self) {
+  @process.type_text("q")
+  expect @process.wait_for_exit(1s) == 0
+}
+
+// Plays until a head that faces this way is in this column.
+fn Game.walk_to(edit self, column: Int, head: Char) {
+  for _ in 0..400 {
+    wait(50ms)
+    if @screen().lines()[1..22].any(line => line.char_list().get(column) == head) { return }
+  }
+
+  expect false
+}
+
+// Types some keys, and then sets off from the morning map.
+fn Game.plow_a_little(edit self, keys: Str) {
+  @process.type_text("{keys}\rw")
+  @walk_to(25, '►')
+}
+
+fn Game.play_lesson(edit self) {
+  @process.type_text("\rw")
+  for (column, head, keys) in [(40, '►', "dd"), (20, '◄', "aa"), (40, '►', "dd"), (25, '◄', "u")] {
+    @walk_to(column, head)
+    @process.type_text(keys)
+  }
+
+  @press("", "Season total 148")
+}
+
+fn Game.play_second_day(edit self) {
+  @press("", "Field 8     Day 2 of 5")
+  expect @screen().contains("1 Quick & Nimble") and @screen().contains("A ► about right ×2")
+  @process.type_text("\rw")
+  @walk_to(25, '◄')
+  @press("u", "Season total 224")
+  expect @screen().count("► about right ×3") == 3
+}
+
+test "quitting before a sunset leaves the season as it was last saved" with scenarios {
+  scenarios.run(main.main, autostart: false, () => {
+    Game("--field 7", "Day 1 of 5").quit()
+    var game = Game("", "Field 7     Day 1 of 5")
+    game.play_lesson()
+    if each(false, true) { game.plow_a_little("r") }
+    game.quit()
+
+    game = Game("", "Day 2 of 5")
+    game.plow_a_little("4")
+    game.quit()
+
+    game = Game("", "Day 2 of 5")
+    game.play_second_day()
+    game.quit()
+  })
+}
+
+test "a replay replaces the saved day, and a finished season opens on its table" with scenarios {
+  scenarios.run(main.main, autostart: false, () => {
+    var game = Game("--field 9998", "Day 1 of 5")
+    game.plow_a_little("")
+    game.press("ur\run\run\run\run\run", "Harvest")
+    harvest = game.screen()
+    expect harvest.lines().any(line => line.words().list() == ["Total", "0"])
+    game.quit()
+
+    game = Game("", "Harvest")
+    expect game.screen() == harvest
+    game.quit()
+  })
+}
+
+test "a save that fails is made up for at the next sunset" with scenarios {
+  scenarios.run(main.main, autostart: false, () => {
+    var game = Game("--field 7", "Day 1 of 5")
+    before = read_file("oxen.json")
+    set_disk_fault(each(:full, :error))
+    game.play_lesson()
+    expect game.screen().contains("The day wasn't saved") and read_file("oxen.json") == before
+
+    set_disk_fault(:ok)
+    game.press("n", "Day 2 of 5")
+    game.play_second_day()
+    game.quit()
+
+    game = Game("", "Day 3 of 5")
+    game.press("\ru", "Season total 224")
+    game.quit()
+  })
+}
+
+fn expect_refusal(arguments: Str, exit_code: Int, file: Str) {
+  before = main_host().edit_disk(disk => copy disk.files)
+  refusal = run_command("--season {file} {arguments}", has_terminal: true)
+  output = refusal.stdout + refusal.stderr
+  expect refusal.exit_code == exit_code and output.contains(file) and not output.contains("\x1b")
+  expect main_host().edit_disk(disk => copy disk.files) == before
+}
+
+test "a refusal names the file, and changes nothing" with scenarios {
+  scenarios.run(main.main, autostart: false, () => {
+    Game("", "Day 1 of 5").quit()
+    real = read_file("oxen.json") else panic("a new season is saved at once")
+    expect_refusal("--field 3", 2, "oxen.json")
+    expect_refusal("", 1, "nowhere/oxen.json")
+    for contents in ["hello", "", real[..real.size / 2]] {
+      write_file("bad/oxen.json", contents)
+      expect_refusal("", 1, "bad/oxen.json")
+      expect_refusal("--field 3", 2, "bad/oxen.json")
+    }
+
+    expect_refusal("", 1, "bad")
+  })
+}
+
+test "with no terminal, a new season isn't kept and an old one is" with scenarios {
+  scenarios.run(main.main, autostart: false, () => {
+    expect run_command("--season oxen.json").exit_code == 1 and read_file("oxen.json") is none
+    Game("", "Day 1 of 5").quit()
+    before = read_file("oxen.json")
+    expect run_command("--season oxen.json").exit_code == 1 and read_file("oxen.json") == before
+  })
+}
+
+test "whatever fails during a save, the file has the old season or the new" with scenarios {
+  scenarios.run(main.main, autostart: false, () => {
+    var game = Game("--field 7", "Day 1 of 5")
+    game.press("\r", "to begin")
+    before = read_file("oxen.json")
+    simulate(() => {
+      game.process.type_text("u")
+      wait(1s)
+    })
+
+    was_saved = game.screen().contains("Season total") and not game.screen().contains("saved")
+    game.process.signal(:kill)
+    is_old = read_file("oxen.json") == before
+    expect not (was_saved and is_old)
+    Game("", if is_old { "Day 1 of 5" } else { "Day 2 of 5" }).quit()
+  })
+}
+
+test "two games on one file leave the whole season of one of them" with scenarios {
+  scenarios.run(main.main, autostart: false, () => {
+    games = [Game("--field 7", "Day 1 of 5"), Game("", "Day 1 of 5")]
+    simulate(only: [], () => {
+      games[0].process.type_text("2\run\ruq")
+      games[1].process.type_text("3\ruq")
+      for game in games { expect game.process.wait_for_exit(5s) == 0 }
+    })
+
+    var game = Game("", "of 5")
+    screen = game.screen()
+    expect (screen.contains("Day 3") and screen.contains("1 Lark"))
+      or (screen.contains("Day 2") and screen.contains("1 Duke"))
+    game.quit()
+  })
+}
