@@ -64,7 +64,9 @@ pub fn App.season_tonight(self) -> Season? {
 // Goes on from sunset to the next field.
 pub fn App.go_on(edit self) {
   require @day.is_over()
-  claim if (old self).season_tonight() is some(season) { @is_morning_of(season) }
+  claim if (old self).season_tonight() is some(season) {
+    self == App.open(season) and @is_morning_of(season)
+  }
 
   self = if @season_tonight() is some(season) {
     App.open(season)
@@ -75,7 +77,7 @@ pub fn App.go_on(edit self) {
 
 // Goes back to the start of the day. **The try that's replaced leaves nothing behind.**
 pub fn App.replay(edit self) {
-  claim if old @season is some(season) { @is_morning_of(season) }
+  claim if old @season is some(season) { self == App.open(season) and @is_morning_of(season) }
 
   self = if @season is some(season) { App.open(season) } else { App.new(@seed) }
 }

@@ -54,7 +54,7 @@ pub type Memory {
     if remembered is some(turn) { turn.sweep >= 3 }
   }
 
-pub Memory is Json { skip making }
+pub Memory is Json
 
 pub fn Memory.new(temper: Temper) -> Memory { Memory { temper, turns: [] } }
 
@@ -156,6 +156,17 @@ pub spec fn Memory.is_one_step_after(self, before: Memory, from: Pose, to: Headi
     } else {
       bend == 0 or geometry.compass(from.heading) is none
     }
+}
+
+// A step on the field leaves no memory of anywhere else.
+pub proof fn stays_within_field(now: Memory, before: Memory, from: Pose, to: Heading) {
+  claim if now.is_one_step_after(before, from, to)
+      and before.is_within_field()
+      and field.has_point(from.at) {
+    now.is_within_field()
+  }
+
+  unfold now.is_one_step_after(before, from, to)
 }
 
 // Whether nothing has changed, except that some turns may have been forgotten.

@@ -46,11 +46,7 @@ pub fn Season.field_on(self, index: Size) -> Seed {
   (@first_field - 1 + index) % layout.field_count + 1
 }
 
-pub fn Season.total(self) -> Int {
-  claim result == @days.sum(outcome => outcome.score)
-
-  @days.sum(outcome => outcome.score)
-}
+pub fn Season.total(self) -> Int { @days.sum(outcome => outcome.score) }
 
 // The next day, with the team at the gate.
 pub fn Season.dawn(self) -> Day {

@@ -6,6 +6,7 @@ import ./field { Field }
 import ./geometry {
   Cell, Heading, Point, Pose, Side, about_turn, cell_height, cell_width, pace, quarter_turn,
 }
+import ./memory
 import ./mind { Mind }
 import ./roster { Roster }
 
@@ -237,6 +238,23 @@ spec fn Pair.has_walked(self, before: Pair, from: Pose, to: Pose) -> Bool {
     and is_tug_allowed
 }
 
+proof fn open_ground_is_on_field(land: Field, at: Point) {
+  claim if is_open_around(land, at) { field.has_point(at) }
+
+  prove if is_open_around(land, at) { land.at(at.cell()) is :sod | :furrow(_) }
+}
+
+proof fn walk_stays_within_field(now: Pair, before: Pair, from: Pose, to: Pose) {
+  claim if now.has_walked(before, from, to)
+      and before.mind.memory.is_within_field()
+      and field.has_point(from.at) {
+    now.mind.memory.is_within_field()
+  }
+
+  unfold now.has_walked(before, from, to)
+  memory.stays_within_field(now.mind.memory, before.mind.memory, from, to.heading)
+}
+
 // Whether none of the track between a pair and the lead runs to this side of the pair's own
 // heading.
 spec fn Team.has_kept_from(self, side: Side, pair: PairIndex) -> Bool {
@@ -292,6 +310,25 @@ pub fn Team.step(edit self, land: Field) -> Progress {
     lead_was.pose.at.plus(geometry.stride(lead_was.pose.heading, @track[0].heading)),
   )
   claim if (old self).fits_in(land) { @fits_in(land) }
+  claim if (old self).fits_in(land) and (old self).remembers_only_the_field() {
+    @remembers_only_the_field()
+  } by {
+    prove every i in 0..pair_count { @pairs[i].mind.memory.is_within_field() } by {
+      open_ground_is_on_field(land, (old @track)[i * spacing].at)
+      walk_stays_within_field(
+        @pairs[i],
+        (old @pairs)[i],
+        (old @track)[i * spacing],
+        @track[i * spacing],
+      )
+      memory.stays_within_field(
+        @pairs[0].mind.memory,
+        lead_was.mind.memory,
+        lead_was.pose,
+        @track[0].heading,
+      )
+    }
+  }
 
   lead = @track[0]
   if @aim == lead.heading { @let_lead_choose() }
