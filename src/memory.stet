@@ -165,8 +165,6 @@ pub proof fn stays_within_field(now: Memory, before: Memory, from: Pose, to: Hea
       and field.has_point(from.at) {
     now.is_within_field()
   }
-
-  unfold now.is_one_step_after(before, from, to)
 }
 
 // Whether nothing has changed, except that some turns may have been forgotten.

@@ -250,9 +250,6 @@ proof fn walk_stays_within_field(now: Pair, before: Pair, from: Pose, to: Pose) 
       and field.has_point(from.at) {
     now.mind.memory.is_within_field()
   }
-
-  unfold now.has_walked(before, from, to)
-  memory.stays_within_field(now.mind.memory, before.mind.memory, from, to.heading)
 }
 
 // Whether none of the track between a pair and the lead runs to this side of the pair's own
