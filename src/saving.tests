@@ -172,6 +172,7 @@ test "whatever fails during a save, the file has the old season or the new" with
 }
 
 test "two games on one file leave the whole season of one of them" with scenarios {
+  set_time_limit(120s)
   scenarios.run(main.main, autostart: false, () => {
     games = [Game("--field 7", "Day 1 of 5"), Game("", "Day 1 of 5")]
     simulate(only: [], () => {

@@ -70,13 +70,16 @@ data Leg { call: Side?, steps: LegLength }
 type LegLength = Int where 0 <= it <= 40
 
 fn expect_never_trapped(seed: Seed, legs: [Leg]) {
-  land = layout.crooked_field(seed)
   var team = new_team()
+  team.expect_never_trapped_on(layout.crooked_field(seed), legs)
+}
+
+fn Team.expect_never_trapped_on(edit self, land: Field, legs: [Leg]) {
   for leg in legs {
-    if leg.call is some(side) { team.call_turn(side) }
+    if leg.call is some(side) { @call_turn(side) }
     for _ in 0..leg.steps {
-      _ = team.step(land)
-      for pair in team.pairs {
+      _ = @step(land)
+      for pair in @pairs {
         (left, right) = pair.oxen()
         expect land.is_open(left.cell()) and land.is_open(right.cell())
       }
@@ -84,11 +87,11 @@ fn expect_never_trapped(seed: Seed, legs: [Leg]) {
   }
 
   // Calling on, and turning at each balk, gets the team five columns from wherever it ended up.
-  corner = team.lead().at
+  corner = @lead().at
   for _ in 0..100 {
-    team.call_on()
-    if team.step(land) is :balked { team.call_turn(:right) }
-    if not team.lead().at.is_within(80, corner) { return }
+    @call_on()
+    if @step(land) is :balked { @call_turn(:right) }
+    if not @lead().at.is_within(80, corner) { return }
   }
 
   expect false
@@ -96,6 +99,20 @@ fn expect_never_trapped(seed: Seed, legs: [Leg]) {
 
 test "no ox walks into a hedge or a tree, or is ever trapped" (seed: Seed, legs: List<Leg>) {
   expect_never_trapped(seed, legs)
+}
+
+test "no lead pair is trapped by habits from another field" (
+  seeds: [Seed; 2],
+  legs: List<Leg>,
+  lead: PairIndex,
+) {
+  var roster = Roster.untrained()
+  for seed in seeds {
+    var team = Team.new(new_team().plow, roster)
+    team.expect_never_trapped_on(layout.crooked_field(seed), legs)
+    roster = Roster.of(team)
+    roster.swap_with_lead(lead)
+  }
 }
 
 test "a team that has learned to pace up and down by the hedge can be called out of it" {

@@ -2,6 +2,7 @@
 //
 // Keep this to starting, a key or two and quitting. Test whole screens with a ui.Session.
 import exec
+import io
 import net
 import settings
 import tasks
@@ -15,8 +16,8 @@ fn wait_for(terminal: net.Conn, edit screen: tui.Pane, text: Str) {
   }
 }
 
-fn main() {
-  program = settings.program("PROGRAM") else panic("PROGRAM isn't set")
+// Each step types its keys, and then waits for its text. After the last, the game is quit.
+fn play(program: exec.Command, steps: [(Str, Str)]) {
   options = exec.Start {
     input: :terminal,
     output: :terminal,
@@ -28,14 +29,26 @@ fn main() {
   :started(child) = exec.start(program, options) else panic("it didn't start")
   terminal = Exec.stream(child, :input) else panic("it has no terminal")
   var screen = tui.Pane.new(80, 24, 0)
-  wait_for(terminal, edit screen, "Field ")
-  terminal.add("w".bytes)
-  wait_for(terminal, edit screen, "balk")
-  terminal.add("u".bytes)
-  wait_for(terminal, edit screen, "missed")
+  for (keys, text) in steps {
+    terminal.add(keys.bytes)
+    wait_for(terminal, edit screen, text)
+  }
+
   terminal.add("q".bytes)
 
   // Read to the end, since it can't end while the terminal's buffer is full.
   while tasks.limit_waits(10s, () => terminal.next()) is not none {}
   if not exec.wait_for_end(child) is :exited(0) { panic("it didn't end cleanly") }
+}
+
+fn main() {
+  program = settings.program("PROGRAM") else panic("PROGRAM isn't set")
+  play(program, [("", "Field "), ("w", "balk"), ("u", "missed")])
+
+  io.with_temp_folder(folder => {
+    season = exec.any_command(program.words() + ["--season", "{folder.display()}/season.json"])
+    play(season, [("", "Day 1 of 5"), ("4\ru", "Season total 0")])
+    play(season, [("", "Day 2 of 5"), ("", "1 Stone & Solomon"), ("\run".repeat(4), "Harvest")])
+    play(season, [("", "Harvest")])
+  })
 }
