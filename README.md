@@ -4,8 +4,9 @@ You have three and a half minutes of daylight. At sunset, a map shows the furrow
 and the team's habits.
 
     stet build
-    tmp/main              # a random field
-    tmp/main --field 7    # the same field each time, from 1 to 9999
+    tmp/main                      # a random field
+    tmp/main --field 7            # the same field each time, from 1 to 9999
+    tmp/main --season oxen.json   # five days with one team, kept in that file
 
 It needs a terminal of at least 80 by 24. A taller one shows more of the field.
 
@@ -26,22 +27,55 @@ Keys are lower case, so with Caps Lock on only the arrows make calls.
 - **Swing early.** The plow is 13 columns behind the lead pair, and cuts every corner. Call a turn
   three or four columns short of the hedge, and come back for the headlands if there's light.
 - **Sidestep** a tree by calling one way and then quickly the other.
-- **Watch their heads.** After two turns near one place, the lead pair takes that turn by itself.
-  Its heads light up and swing that way first. A turn that the pairs expect is quicker.
+- **Watch their heads.** After two turns near one place, Quick & Nimble take that turn by themselves.
+  Their heads light up and swing that way first. A turn that the pairs expect is quicker.
 - **Overrule them.** When the field narrows, their turn comes too late, and when it widens, too
   early. The pairs behind keep old habits longer, and tug the plow off its line unless you call "on"
   for them too.
 
+## A season
+`--season FILE` plays five days on five fields in a row, and the oxen keep what they learn. If FILE
+doesn't exist, a new season starts on `--field N` or a random field. Otherwise it goes on from the
+morning after the last saved day.
+
+- **Morning.** The map shows today's field, with a line for each habit, so that you can see where it
+  will meet a hedge or a tree. `2`, `3` or `4` swaps that pair with the lead pair, and Enter takes
+  the team to the gate. A pair keeps its memory and its temper wherever it stands, and only the one
+  in front can turn the team.
+- **Sunset.** The day is saved, and the map gives the season's total. `n` goes on to the next morning.
+  `r` goes back to this one, and once that try ends it replaces the last, better or worse. Quitting
+  before a sunset leaves the season as it was last saved.
+- **Harvest.** After the fifth day, `n` shows a table of the days and the total.
+
+| Pair | Turns that it remembers | Turns that make a habit |
+|-|-|-|
+| Quick & Nimble | 8 | 2 |
+| Lark & Linnet | 10 | 3 |
+| Duke & Diamond | 12 | 3 |
+| Stone & Solomon | 16 | 4 |
+
+A FILE that can't be read or created, or isn't a whole, valid season, is refused with status 1.
+`--field` with a FILE that exists is refused with status 2. If a later save fails, the sunset map says
+so, and the next sunset tries again. Without `--season`, nothing is written.
+
 ## What's proved
-These hold on every field, whatever is called and when.
+These hold on every field, whatever is called and when, with the pairs in any order.
 
 - **Evidence.** A pair starts a turn or a tug unasked only within a step of a habit's place, facing
   that habit's way. It has to remember enough turns to that side, from that direction, within four
-  steps of the place: from the lead back, 2 of its last 8, 3 of 10, 3 of 12 and 4 of 16. Places are
-  measured along the furrow, on the lead pair's track.
-- **Memory.** A pair starts the day with none, and learns from each of its own steps along that track
-  once. A turn is remembered once, when it ends. No call adds a turn or makes one last longer. While
-  enough of its turns agree, a pair has a habit to that side from that direction.
+  steps of the place, as in the table above. Places are measured along the furrow, on the lead pair's
+  track.
+- **Memory.** A pair starts a season, or a day without one, with none. It learns from each of its own
+  steps along that track once. A turn is remembered once, when it ends. No call adds a turn or makes
+  one last longer. While enough of its turns agree, a pair has a habit to that side from that direction.
+- **Overnight.** Each pair starts the next day with exactly the turns that it remembered at sunset, in
+  order and with their gaps, and with no unfinished turn, warning, tug or call. Choosing a lead swaps
+  two pairs, each with its memory and its temper, and moves no other.
+- **Replays and the total.** A replay starts from the season as it stood that morning, with nothing
+  from the try that it replaces. Going on adds that day's score to the total once, and leaves the
+  earlier days alone.
+- **Saving.** Any season that's been played reads back from its saved text as it was. Going on from a
+  sunset gives the same morning as opening the season that ends with that day.
 - **Tugs.** No pair tugs for a turn that the oxen between it and the lead have already made.
 - **Warning.** Before a turn or a tug, the pair's heads have been swung to that side for at least six
   steps that the team walked, and at least a second of the game's clock. A step takes at least
@@ -61,9 +95,9 @@ These hold on every field, whatever is called and when.
 - **Sunset.** Once the day has begun, each tick of the game's clock brings sunset nearer, and nothing
   is plowed after it.
 
-The proofs stop at the state of the day. They don't cover the keys, the real clock or the screen, and
-they don't rule out a panic: indexes and arithmetic that the compiler couldn't prove safe are checked
-at run time.
+The proofs stop at the state of the day and the season. They don't cover the keys, the real clock, the
+disk or the screen, and they don't rule out a panic: indexes and arithmetic that the compiler couldn't
+prove safe are checked at run time.
 
 ## What's only tested
 - That the warning shows. Each pair's heads are checked on the field and on its card, for every
@@ -73,7 +107,9 @@ at run time.
 - That a pair does act on a habit, how far it turns, and which way a tug moves it.
 - That habits help and mislead, that "on" weakens them, and when the screen advises it.
 - The shape of the fields, the plow's path and which cells it cuts.
-- All else that's drawn, including the score and the map.
+- That each day of a season is on the right field, and that each sunset writes that season to FILE.
+- The refusals, and that a kill, a power cut or a failing disk leaves the old season or the new one.
+- All else that's drawn, including the score, the maps and the harvest table.
 
-The tests include whole days with random calls, where an onlooker keeps its own record of each pair's
-turns and warnings, and one run of the built program.
+The tests include whole days and seasons with random calls, where an onlooker keeps its own record of
+each pair's turns and warnings, and runs of the built program with and without a season.
