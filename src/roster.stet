@@ -1,5 +1,4 @@
 // The team between one day and the next: the order of its pairs, and what each remembers.
-import arrays
 import json { Json }
 import ./memory { Memory }
 import ./team { PairIndex, Team, pair_count }
@@ -35,7 +34,8 @@ pub fn Roster.of(oxen: Team) -> Roster {
   proved require oxen.remembers_only_the_field()
   claim result.matches(oxen)
 
-  Roster { memories: arrays.map(oxen.pairs, pair => pair.mind.memory.rested()) }
+  rested = oxen.pairs.map(pair => pair.mind.memory.rested())
+  Roster { memories: [rested[0], rested[1], rested[2], rested[3]] }
 }
 
 // Whether a pair has changed places with the lead pair, and nothing else has changed.

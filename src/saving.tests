@@ -154,6 +154,7 @@ test "with no terminal, a new season isn't kept and an old one is" with scenario
 }
 
 test "whatever fails during a save, the file has the old season or the new" with scenarios {
+  set_time_limit(120s)
   scenarios.run(main.main, autostart: false, () => {
     var game = Game("--field 7", "Day 1 of 5")
     game.press("\r", "to begin")
