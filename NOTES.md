@@ -1,13 +1,16 @@
 # Notes
 
 ## Open questions
-None.
+- Is a second enough warning at a trot? The ticket's pace would cut a warning to 0.75 seconds or less,
+  and rule 2 has always meant a full second. So the rule is kept, and the team walks the end of a
+  warning that would be too short. Walking all of it would give the usual 1.5 seconds, and cost more
+  light on each furrow.
 
 ## Rules that must always hold
 1. An ox turns unasked only where it remembers turning that way recently. Each turn counts once, and
    is one that it made itself this season. A try that I replaced teaches it nothing.
 2. An ox swings its head before it turns unasked, wherever it stands, in time for me to call "on" and
-   stop it.
+   stop it. That's at least a second, even at a trot.
 3. Each cell of ground scores once, however often I plow it.
 4. The two oxen of a pair stay side by side, each pair stays chained to the one ahead, and the plow
    stays chained to the last.
@@ -16,14 +19,24 @@ None.
 7. The season's total counts each day once.
 8. Quitting at a sunset map and opening the saved season gives the same morning as pressing `n`.
 9. A refusal changes nothing, and being killed while saving leaves the old season or the new, whole.
+10. The same calls at the same places plow the same ground and teach the same habits, at a trot or a
+    walk, as far as the daylight goes.
+11. Only `t` starts a trot, and a day without it keeps a walk's pace throughout.
 
 ## Other rules
 - The plow turns four columns by two rows at a time. It's never lifted, so it plows through turns.
 - The sun waits for the first call other than whoa. It also waits in a pause, and while the terminal
   is too small.
-- Left and right also start a standing team. They add up to an about-turn at most, counting any
-  turn that the oxen began by themselves. The count starts again whenever the lead pair faces the way
-  that it's been called, so a key that's held down keeps the team circling.
+- Left, right and trot also start a standing team. Left and right add up to an about-turn at most,
+  counting any turn that the oxen began by themselves. The count starts again whenever the lead pair
+  faces the way that it's been called, so a key that's held down keeps the team circling.
+- A trot's steps take 0.1 and 0.05 seconds by turns. `t` doesn't hurry a step that has begun.
+- A trot lasts until left, right, whoa or a balk, even if the call adds nothing to a turn. It outlasts
+  a snag, a tug and a turn that the oxen make unasked. A tug is trotted, and so is a turn that the
+  pairs behind expect, once the lead pair is round.
+- A trotting team walks just as many of a warning's last steps as make it last over a second, which is
+  four for the usual warning. That goes for any pair's, even one that won't end in a tug. The trot
+  doesn't end, and "on" brings its pace back from the next step.
 - With no room ahead, the lead pair balks until it's called round, and then shuffles slowly on the
   spot. Oxen don't block one another, so a team can double back through itself.
 - A plow that's dragged over a hedge or a tree slows the team, and scores nothing there.
