@@ -59,6 +59,13 @@ test "habits do much of the turning, but cost ground unless the plowman overrule
   expect watched.field.percent_plowed() >= 60 and watched.beats_left > beats_in_day / 5
 }
 
+// These figures come from the game as it was before it had a trot.
+test "a day at a walk plows the same ground in the same light as ever" {
+  (seed, score, beats_left) = each((1, 1185, 1232), (2, 1100, 1777), (7, 1162, 1334))
+  today = plow_to_the_south(seed, true)
+  expect today.field.score == score and today.beats_left == beats_left
+}
+
 data SeenTurn { side: Side, from: Pose }
 
 // What an onlooker has seen of one pair. It may turn unasked where it made `needs` of its last
