@@ -30,10 +30,18 @@ pub type Day {
   pub readonly beats_left: Size = beats_in_day,
   // How much longer the last step takes.
   beats_to_next_step: Size = 0,
+  // How long it is since each pair's heads last swung.
+  beats_since_swing: [Size; pair_count] = [0; pair_count],
 }
   claim @team.fits_in(@field)
   // So a day can't end with a season that would be refused when it's opened.
   claim @team.remembers_only_the_field()
+  // Every warning would last over a second if the rest of it were walked.
+  claim every i in 0..pair_count {
+    if @team.pairs[i].mind.urge is :warning(warning) {
+      @beats_since_swing[i] + @beats_to_next_step + 3 * warning.steps_left > 20
+    }
+  }
   // A furrow stays a furrow, so it can't score again, and hedges and trees stay as they are.
   claim every method { @field.is_only_plowed_since(old @field) }
   // Nothing puts the sun back or makes it wait again, and nothing is plowed once it has set.
@@ -58,14 +66,9 @@ pub proof fn oxen_stand_on_open_ground(today: Day, pair: PairIndex) {
   }
 }
 
-// A pair's heads have been swung for at least this many beats. Each step that it has counted took
-// three, and it may be partway through another.
+// A pair's heads have been swung for at least this many beats.
 spec fn Day.beats_warned(self, pair: PairIndex) -> Int {
-  if @team.pairs[pair].mind.urge is :warning(warning) {
-    3 * warning.steps_shown + max(0, 3 - @beats_to_next_step)
-  } else {
-    0
-  }
+  if @team.pairs[pair].mind.head() is none { 0 } else { @beats_since_swing[pair] }
 }
 
 // This ties `beats_warned` to the clock. It grows no faster than beats pass, and only while the
@@ -146,6 +149,7 @@ pub fn Day.tick(edit self) {
   }
 
   if @is_over() or @gait is :at_gate { return }
+  for i in 0..pair_count { @beats_since_swing[i] += 1 }
   if @beats_to_next_step > 0 { @beats_to_next_step -= 1 }
   if @beats_to_next_step == 0 and @gait is :walking | :snagged { @step() }
   @beats_left -= 1
@@ -153,6 +157,7 @@ pub fn Day.tick(edit self) {
 
 fn Day.step(edit self) {
   require not @is_over()
+  proved require @beats_to_next_step == 0
   claim @team.pairs[0].pose == (old @team).pairs[0].pose or @beats_to_next_step >= beats_per_step
 
   plow_was = @team.plow
@@ -160,6 +165,10 @@ fn Day.step(edit self) {
     :balked => @gait = :balked
     :shuffled => @beats_to_next_step = beats_per_shuffle
     :walked => {
+      for i, pair in @team.pairs {
+        if pair.mind.has_just_swung() { @beats_since_swing[i] = 0 }
+      }
+
       if @team.plow != plow_was { cut(edit @field, @team.plow, @team.plow.minus(plow_was)) }
       is_snagged = not @field.is_open(@team.plow.cell())
       @gait = if is_snagged { :snagged } else { :walking }

@@ -101,13 +101,39 @@ fn Day.time_to_walk(edit self) -> Int {
   start - @beats_left
 }
 
+fn Day.turn_at_end_of(edit self, furrow: Int) {
+  (column, side) = if furrow % 2 == 0 { (45, Side.right) } else { (10, Side.left) }
+  while @team.pairs[0].pose.at.cell().column != column { @tick() }
+  for _ in 0..2 { @call(:turn(side)) }
+}
+
+// Turns about twice at each end of a meadow, so that the lead pair has a habit in column 45.
+fn day_with_habits() -> Day {
+  var today = Day { field: Field(_ => :sod), team: Team.new(gate) }
+  today.call(:on)
+  for furrow in 0..4 { today.turn_at_end_of(furrow) }
+  today
+}
+
+fn Day.wait_for_swing(edit self) {
+  while @team.pairs[0].mind.head() is none { @tick() }
+}
+
+test "a warning is timed from when the heads swing, even while the team stands" {
+  var today = day_with_habits()
+  today.wait_for_swing()
+  expect today.beats_since_swing[0] == 0
+  today.wait(5)
+  today.call(:whoa)
+  today.wait(7)
+  expect today.beats_since_swing[0] == 12
+}
+
 test "turns get quicker as the pairs come to expect them" {
   var today = Day { field: Field(_ => :sod), team: Team.new(gate) }, times = List<Int>()
   today.call(:on)
   for furrow in 0..10 {
-    (column, side) = if furrow % 2 == 0 { (45, Side.right) } else { (10, Side.left) }
-    while today.team.pairs[0].pose.at.cell().column != column { today.tick() }
-    for _ in 0..2 { today.call(:turn(side)) }
+    today.turn_at_end_of(furrow)
     times.push(today.time_to_walk())
   }
 

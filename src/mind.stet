@@ -28,12 +28,16 @@ pub fn Mind.head(self) -> Side? {
   if @urge is :warning(warning) { warning.habit.side } else { none }
 }
 
+// Whether the pair's heads swung at its last step.
+pub fn Mind.has_just_swung(self) -> Bool { @urge is :warning(warning) and warning.steps_shown == 0 }
+
 // **Evidence and warning.** This is what has to be true before a pair turns unasked. Its heads have
 // been swung that way for six steps, and it remembers enough turns that way near one place.
 pub spec fn Mind.may_turn(self, side: Side) -> Bool {
   @head() == some(side)
     and @urge is :warning(warning)
     and warning.steps_shown >= 6
+    and warning.steps_left == 0
     and @memory.evidence(warning.habit) >= @memory.temper.needs >= 2
 }
 
@@ -64,7 +68,8 @@ pub spec fn Mind.has_counted_one_step(self, before: Mind) -> Bool {
   now.steps_shown == 0
     or (before.urge is :warning(was)
       and now.habit == was.habit
-      and now.steps_shown <= was.steps_shown + 1)
+      and now.steps_shown <= was.steps_shown + 1
+      and now.steps_left >= was.steps_left - 1)
 }
 
 // Follows one step of the pair's own.
