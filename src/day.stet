@@ -15,12 +15,15 @@ const beats_per_step = 3
 const beats_per_shuffle = 10
 const beats_per_snag = 8
 
+// A warning lasts more than this, which is a second, so that there's time to call "on".
+const beats_to_react = 20
+
 // Where the plow lies at dawn, in the northwest corner.
 const gate = Point { x: 88, y: 64 }
 
-pub type Call = turn(Side) | on | whoa
+pub type Call = turn(Side) | on | whoa | trot
 
-// What the team is doing. The sun waits for the first call.
+// What the team is doing, where `walking` is at either pace. The sun waits for the first call.
 pub type Gait = at_gate | walking | snagged | standing | balked
 
 pub type Day {
@@ -28,6 +31,10 @@ pub type Day {
   pub readonly team: Team,
   pub readonly gait: Gait = :at_gate,
   pub readonly beats_left: Size = beats_in_day,
+  // This stays true through any steps of a trot that have to be walked.
+  pub readonly is_trotting: Bool = false,
+  // A trot splits the three beats of a step between a long step and a short one.
+  is_short_step_next: Bool = false,
   // How much longer the last step takes.
   beats_to_next_step: Size = 0,
   // How long it is since each pair's heads last swung.
@@ -101,14 +108,16 @@ pub fn Day.call(edit self, call: Call) {
   claim match call {
     :turn(side) => @team.has_obeyed(old @team, side)
     :on => @team.aim == (old @team).aim and every pair in @team.pairs { pair.mind.head() is none }
-    :whoa => @team == old @team
+    :whoa | :trot => @team == old @team
   }
 
   claim (@gait is :walking | :snagged) == (call is not :whoa)
 
+  if call is not :on { @is_trotting = call is :trot }
   match call {
     :turn(side) => @team.call_turn(side)
     :on => @team.call_on()
+    :trot => {}
     :whoa => {
       if @gait is not :at_gate { @gait = :standing }
       return
@@ -129,13 +138,16 @@ pub fn Day.tick(edit self) {
     @team == old @team and @field == old @field and @gait == old @gait
   }
 
-  // **A step takes time.** The team waits for the last one to end, and each takes three beats or
-  // more.
+  // **A step takes time.** The team waits for the last one to end, and at a walk each takes three
+  // beats or more.
   claim if old @beats_to_next_step > 1 {
     @team == old @team and @beats_to_next_step >= old @beats_to_next_step - 1
   }
 
-  claim if @team.pairs[0].pose != (old @team).pairs[0].pose { @beats_to_next_step >= 3 }
+  claim if @team.pairs[0].pose != (old @team).pairs[0].pose {
+    @beats_to_next_step >= 3 or @is_trotting
+  }
+
   claim every i in 0..pair_count { @has_warned_at_most(1, old self, i) }
 
   claim if geometry.side_of(@team.aim - (old @team).aim) is some(side) {
@@ -158,11 +170,13 @@ pub fn Day.tick(edit self) {
 fn Day.step(edit self) {
   require not @is_over()
   proved require @beats_to_next_step == 0
-  claim @team.pairs[0].pose == (old @team).pairs[0].pose or @beats_to_next_step >= beats_per_step
+  claim @team.pairs[0].pose == (old @team).pairs[0].pose
+    or @beats_to_next_step >= beats_per_step
+    or @is_trotting
 
-  plow_was = @team.plow
+  (plow_was, heading_was) = (@team.plow, @team.pairs[0].pose.heading)
   match @team.step(@field) {
-    :balked => @gait = :balked
+    :balked => (@gait, @is_trotting) = (:balked, false)
     :shuffled => @beats_to_next_step = beats_per_shuffle
     :walked => {
       for i, pair in @team.pairs {
@@ -176,8 +190,25 @@ fn Day.step(edit self) {
 
       // This is how habits help. Each pair that has to be dragged round a turn slows the team.
       @beats_to_next_step += @team.pairs.count(pair => pair.mind.memory.is_surprised())
+
+      // A snag, a pair that's dragged round or a turn of the lead pair's is never trotted.
+      is_easy = @beats_to_next_step == beats_per_step and @team.pairs[0].pose.heading == heading_was
+      if @is_trotting and is_easy { @hurry_step() }
     }
   }
+}
+
+// Trots the step that has just begun, unless that would leave a warning too short.
+fn Day.hurry_step(edit self) {
+  beats = if @is_short_step_next { 1 } else { 2 }
+  for i, pair in @team.pairs {
+    :warning(warning) = pair.mind.urge else continue
+    rest_at_a_walk = warning.steps_left * beats_per_step
+    if @beats_since_swing[i] + beats + rest_at_a_walk <= beats_to_react { return }
+  }
+
+  @beats_to_next_step = beats
+  @is_short_step_next = not @is_short_step_next
 }
 
 // The plow turns a square of ground, which is four columns by two rows.

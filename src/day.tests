@@ -21,14 +21,14 @@ test "every field has room for the team to set off, and it plows two rows" (seed
 
 test "whoa stops the team but not the sun, and any other call starts it again" {
   var today = Day.new(1)
-  today.call(:on)
+  today.call(each(Call.on, Call.trot))
   today.wait(9)
   today.call(:whoa)
   stood = today.team
   today.wait(100)
   expect today.team == stood and today.beats_left == beats_in_day - 109
 
-  today.call(each(Call.on, Call.turn(:right)))
+  today.call(each(Call.on, Call.turn(:right), Call.trot))
   today.tick()
   expect today.team.plow != stood.plow
 }
@@ -138,4 +138,102 @@ test "turns get quicker as the pairs come to expect them" {
   }
 
   expect times == [84, 84, 84, 84, 78, 78, 66, 66, 60, 60]
+}
+
+// The beats that each of some steps takes, starting with the one that's under way.
+fn Day.time_steps(edit self, steps: Int) -> List<Int> {
+  var times = List<Int>()
+  for _ in 0..steps {
+    (start, lead) = (@beats_left, @team.pairs[0].pose)
+    while @team.pairs[0].pose == lead { @tick() }
+    times.push(start - @beats_left)
+  }
+
+  times
+}
+
+// A team that has just taken its first step from the gate, at a trot.
+fn trot_into(take land: Field) -> Day {
+  var today = Day { field: land, team: Team.new(gate) }
+  today.call(:trot)
+  today.tick()
+  today
+}
+
+test "a trot takes two steps in three beats, however often it's called" {
+  var today = trot_into(Field(_ => :sod))
+  for _ in 0..5 {
+    today.call(each(Call.on, Call.trot))
+    expect today.time_steps(2) == [2, 1]
+  }
+}
+
+test "a snag takes as long at a trot, which goes on afterward" {
+  var today =
+    trot_into(Field(cell => if cell == Cell { column: 10, row: 2 } { :tree } else { :sod }))
+  expect today.time_steps(7) == [2, 1, 2, 1, 8, 2, 1]
+}
+
+test "a trot that's called with a turn waits until the last pair has been dragged round" {
+  var today = trot_into(Field(_ => :sod))
+  for call in [Call.turn(:right), Call.turn(:right), Call.trot] { today.call(call) }
+  expect today.time_steps(18) == [2, 4, 4, 4, 5, 5, 5, 5, 5, 5, 5, 5, 5, 4, 4, 4, 1, 2]
+}
+
+test "a team that's called round from a hedge shuffles as slowly, and then trots" {
+  var today = trot_into(Field(cell => if cell.column > 25 { :hedge } else { :sod }))
+  today.wait(20)
+  expect today.gait is :balked and not today.is_trotting
+
+  for call in [Call.turn(:right), Call.trot] { today.call(call) }
+  expect today.time_steps(3) == [1, 10, 10] and today.is_trotting
+}
+
+test "left and right end a trot, even if they add nothing to the turn" {
+  var today = trot_into(Field(_ => :sod))
+  turn = Call.turn(each(Side.all))
+  for _ in 0..3 {
+    today.call(:trot)
+    today.call(turn)
+    expect not today.is_trotting
+  }
+}
+
+// The lead pair's heads have just swung, nine steps short of its habit's place.
+fn trot_to_warning() -> Day {
+  var today = day_with_habits()
+  today.call(:trot)
+  today.wait_for_swing()
+  today
+}
+
+test "a trot walks just enough of a warning to make it last over a second" {
+  var today = trot_to_warning()
+  times = today.time_steps(10)
+  expect times[..6].sum() == 9 and times[6..] == [3, 3, 3, 3]
+  expect today.team.is_turning_unasked and today.is_trotting
+}
+
+test "a warning that has had its second is trotted to its end" {
+  var today = trot_to_warning()
+  today.call(:whoa)
+  today.wait(20)
+  today.call(:trot)
+  expect today.time_steps(10)[1..].all(beats => beats < 3) and today.team.is_turning_unasked
+}
+
+test "on brings back the pace of a trot that a warning had slowed" {
+  var today = trot_to_warning()
+  _ = today.time_steps(7)
+  today.call(:on)
+  expect today.time_steps(5) == [3, 2, 1, 2, 1] and today.team.unasked_turns == 0
+}
+
+test "a turn that every pair expects is walked only until the lead pair is round" {
+  var today = Day { field: Field(_ => :sod), team: Team.new(gate) }
+  today.call(:on)
+  for furrow in 0..9 { today.turn_at_end_of(furrow) }
+  today.call(:trot)
+  times = today.time_steps(17)
+  expect times[1..7].all(beats => beats == 3) and times[7..].sum() == 15
 }

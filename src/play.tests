@@ -154,8 +154,9 @@ fn Onlooker.watch_beat(edit self, edit today: Day) {
 // The plowman works for some beats, and then a stray call is made.
 data Slip { after: u8, call: Call }
 
-// Watches from the gate until this many beats of the day have gone.
-fn Onlooker.watch(edit self, edit today: Day, slips: [Slip], beats: Int) {
+// Watches from the gate until this many beats of the day have gone. A plowman in a hurry calls
+// "trot" at every beat.
+fn Onlooker.watch(edit self, edit today: Day, slips: [Slip], beats: Int, hurries: Bool = false) {
   var slip = 0, since_slip = 0
   @come_to_gate(lead(today))
   while today.beats_left > beats_in_day - beats {
@@ -166,15 +167,16 @@ fn Onlooker.watch(edit self, edit today: Day, slips: [Slip], beats: Int) {
       (slip, since_slip) = (slip + 1, 0)
     }
 
+    if hurries { today.call(:trot) }
     score = today.field.score
     @watch_beat(edit today)
     expect score <= today.field.score <= score + 8
   }
 }
 
-fn watch_day(seed: Seed, slips: [Slip]) -> Onlooker {
+fn watch_day(seed: Seed, slips: [Slip], hurries: Bool = false) -> Onlooker {
   var today = Day.new(seed), onlooker = Onlooker()
-  onlooker.watch(edit today, slips, beats_in_day)
+  onlooker.watch(edit today, slips, beats_in_day, hurries)
   expect today.field.score + today.field.missed() == Day.new(seed).field.missed()
   onlooker
 }
@@ -184,6 +186,13 @@ test "whatever is called, every unasked turn or tug has its warning and its rece
   slips: List<Slip>,
 ) {
   _ = watch_day(seed, slips)
+}
+
+test "a day at a trot gives every unasked turn or tug its full second of warning" (
+  seed: Seed,
+  slips: List<Slip>,
+) {
+  _ = watch_day(seed, slips, hurries: true)
 }
 
 test "a day with many calls of on leaves no habit that rests on old turns" {
@@ -201,8 +210,9 @@ test "a day with many calls of on leaves no habit that rests on old turns" {
   }))
 }
 
-test "the onlooker does get to judge every pair" {
-  days = [1, 2, 3].map(seed => watch_day(seed, []))
+test "the onlooker does get to judge every pair, at either pace" {
+  hurries = each(false, true)
+  days = [1, 2, 3].map(seed => watch_day(seed, [], hurries))
   for pair in 0..4 {
     expect days.any(seen => seen.witnesses[pair].unasked_turns > 0)
   }
