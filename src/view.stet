@@ -75,6 +75,7 @@ fn plowing(edit app: App, save: fn(Season) -> Bool) {
       if ui.is_pressed(key) or ui.is_pressed(:char(letter)) { app.day.call(call) }
     }
 
+    if ui.is_pressed(:char('t')) { app.day.call(:trot) }
     if ui.every("beat", day.beat) { app.day.tick() }
   }
 
@@ -90,7 +91,7 @@ fn plowing(edit app: App, save: fn(Season) -> Bool) {
   })
 
   ui.label(if app.is_paused { "Paused. Press p to go on." } else { news(app.day) })
-  show_keys("←/a left   →/d right   ↑/w on   ↓/s whoa   p pause   u unyoke   q quit")
+  show_keys("←/a left   →/d right   ↑/w on   ↓/s whoa   t trot   p pause   u unyoke   q quit")
 }
 
 fn evening(edit app: App) {
@@ -154,7 +155,7 @@ fn draw_field(edit frame: Frame, today: Day) {
 fn news(today: Day) -> Text {
   match today.gait {
     :at_gate => "Call \"on\" to begin. Left and right are the oxen's own, a quarter turn each."
-    :walking => mischief(today.team)
+    :walking => mischief(today.team) else if today.is_trotting { "The team trots." } else { "" }
     :snagged => "The plow snags on roots. Swing early and wide, since it cuts the corners."
     :standing => "The team stands, but the sun doesn't."
     :balked => "The lead pair balks, with no room ahead. Call left or right."
@@ -162,7 +163,7 @@ fn news(today: Day) -> Text {
 }
 
 // What the oxen are up to of their own accord, with the most pressing first.
-fn mischief(oxen: Team) -> Text {
+fn mischief(oxen: Team) -> Text? {
   if oxen.pairs[0].mind.head() is some(side) {
     return "The lead pair looks {side.name}, and means to turn. Call \"on\" to keep straight."
   }
@@ -178,5 +179,5 @@ fn mischief(oxen: Team) -> Text {
     }
   }
 
-  ""
+  none
 }

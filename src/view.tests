@@ -146,7 +146,7 @@ fn Screen.drive(edit self, keys: Str, steps: Int) {
 
 // Drives four laps, which teaches every pair to turn about to this side when it faces this way.
 // Then lets the team go on by itself, until the heads of this pair have just swung for that turn.
-fn about_to_turn(pair: Int, facing: Compass, side: Side) -> Screen {
+fn about_to_turn(pair: Int, facing: Compass, side: Side, pace_key: Str = "") -> Screen {
   var screen = Screen()
   screen.drive("d", 8)
   screen.drive(if facing is :east | :west { "a" } else { "" }, 8)
@@ -154,6 +154,7 @@ fn about_to_turn(pair: Int, facing: Compass, side: Side) -> Screen {
     screen.drive(if side is :left { "aa" } else { "dd" }, about_turn + 12)
   }
 
+  screen.press(pace_key)
   for wants_warning in [false, true] {
     while screen.is_warning(pair, facing) != wants_warning { screen.drive("", 1) }
   }
@@ -224,7 +225,7 @@ test "every pair's heads light up and swing to the side of its turn, whichever w
 
 test "a player who takes a second to see the heads swing can still stop any pair's turn" {
   (pair, key) = (each(0..4), each("w", "\x1b[A"))
-  var screen = about_to_turn(pair, :east, :right)
+  var screen = about_to_turn(pair, :east, :right, pace_key: each("", "t"))
   for _ in 0..100 {
     screen.session.advance(10ms)
     expect screen.card(pair).contains("right in")
@@ -282,9 +283,8 @@ test "on is advised for the pairs behind just when one would otherwise tug" (
     for _ in 0..order.after {
       today.tick()
       is_advised = news(today).contains("keep them in line")
-      if (is_advised or news(today).is_empty()) and tug_follows(today) is some(tugs) {
-        expect is_advised == tugs
-      }
+      is_quiet = news(today) is "" | "The team trots."
+      if (is_advised or is_quiet) and tug_follows(today) is some(tugs) { expect is_advised == tugs }
     }
 
     today.call(order.call)
@@ -381,7 +381,7 @@ test "a season opens on a map, where the sun waits and calls do nothing until En
   expect text.lines()[0].contains("Field 7     Day 1 of 5  dawn ☼")
   expect text.count("no habits") == 4 and text.contains("Enter") and not text.contains("…")
 
-  screen.press("wads\x1b[A\x1b[Dpunr15")
+  screen.press("wadst\x1b[A\x1b[Dpunr15")
   screen.wait(20)
   expect screen.app == App.open(Season.new(7))
 
@@ -544,7 +544,7 @@ test "after five days there's a table, where only q does anything" {
   screen.press("\run\run\run\run\ru")
   expect screen.shows(["Day 5 of 5", "n harvest"])
   screen.press(each("n", "r\run"))
-  screen.press("nr234\rwpu")
+  screen.press("nr234\rwtpu")
   expect screen.rows() == [
     "Harvest",
     "Day Field Score Plowed Unasked turns Lead pair",
@@ -608,4 +608,132 @@ test "without a season nothing is saved, and a season's keys do nothing" {
   screen.press("2\r3wu4\rn")
   expect screen.saves.is_empty() and screen.app == App.new(8)
   expect not screen.text().contains("Day")
+}
+
+// Makes each set of calls when the lead pair comes to its column.
+fn Screen.call_at(edit self, calls: [(Int, Str)]) {
+  for (column, keys) in calls {
+    @walk_to(column)
+    @press(keys)
+  }
+}
+
+// The daylight that goes while the lead pair gets from one column to another.
+fn Screen.time_between(edit self, from: Int, to: Int) -> Duration {
+  @walk_to(from)
+  start = @app.day.beats_left
+  @walk_to(to)
+  day.beat * (start - @app.day.beats_left)
+}
+
+fn Screen.time_to_balk(edit self) -> Duration {
+  start = @app.day.beats_left
+  while @app.day.gait is not :balked {
+    expect @app.day.gait is :walking and not @app.day.is_over()
+    @wait(1)
+  }
+
+  day.beat * (start - @app.day.beats_left)
+}
+
+// The ticket's times may be out by a step at a walk.
+fn is_about(time: Duration, wanted: Duration) -> Bool { wanted - 150ms <= time <= wanted + 150ms }
+
+fn Screen.says_trot(edit self) -> Bool { @text().lines()[22].trim() == "The team trots." }
+
+test "t trots the first furrow in half the time, under the same sun" {
+  (key, time) = each(("t", 2.7s), ("w", 5.4s))
+  var screen = Screen()
+  expect screen.app.day.team.pairs[0].pose.at.cell().column == 18
+  expect screen.shows(["←/a left", "whoa   t trot   p pause", "q quit"])
+
+  screen.press(key)
+  expect screen.says_trot() == (key == "t")
+  expect is_about(screen.time_to_balk(), time) and screen.shows(["Score 78 ", "balks"])
+  expect screen.app.day.team.pairs[0].pose.at.cell().column == 54
+
+  var beats = beats_in_day - screen.app.day.beats_left
+  while not screen.app.day.is_over() {
+    screen.app.day.tick()
+    beats += 1
+  }
+
+  expect day.beat * beats == 210s
+}
+
+test "on, a pause and a second t don't end a trot" {
+  var screen = Screen()
+  screen.press("t")
+  screen.call_at([(25, "w"), (30, "p")])
+  screen.wait(10)
+  expect screen.shows(["Paused"])
+  screen.press("p")
+  screen.call_at([(40, "t")])
+  _ = screen.time_to_balk()
+  expect is_about(day.beat * (beats_in_day - screen.app.day.beats_left), 2.7s)
+}
+
+test "whoa ends a trot, and t starts a standing team unless it's pressed in a pause" {
+  (key, time) = each(("w", 3.6s), ("t", 1.8s))
+  var screen = Screen()
+  screen.press("t")
+  screen.call_at([(30, "s")])
+  screen.wait(10)
+  screen.press("ptp")
+  screen.wait(10)
+  expect screen.shows(["The team stands"])
+
+  screen.press(key)
+  expect is_about(screen.time_to_balk(), time)
+}
+
+test "a turn ends a trot, and t straight after it takes effect once the team is round" {
+  (keys, time) = each(("dd", 1.5s), ("ddt", 0.75s))
+  var screen = Screen()
+  screen.press("t")
+  screen.call_at([(40, keys)])
+  screen.drive("", about_turn)
+  expect is_about(screen.time_between(40, 30), 2.35s)
+  expect is_about(screen.time_between(28, 18), time) and screen.says_trot() == (keys == "ddt")
+}
+
+test "a team that balked at a trot comes back at a walk" {
+  var screen = Screen()
+  screen.press("t")
+  _ = screen.time_to_balk()
+  screen.press("dd")
+  expect is_about(screen.time_between(30, 20), 1.5s)
+}
+
+test "a trot teaches what a walk does, and a replay begins at a walk" {
+  var screen = Screen.open(Season.new(7))
+  screen.press("\rt")
+  screen.call_at([(40, "ddt"), (20, "aat"), (40, "ddt"), (25, "u")])
+  expect screen.shows(["Score 148 "]) and screen.text().count("no habits") == 3
+  expect screen.side_panel().contains("1 Quick & Nimble\nA ► about right ×2\n2 Lark")
+  expect screen.saves == after_lesson().saves
+
+  screen.press("rt\r")
+  screen.wait(20)
+  expect screen.app.day == Day.new(7)
+  screen.press("w")
+  expect is_about(screen.time_to_balk(), 5.4s)
+}
+
+test "t does nothing on the sunset map, and the next day begins at a walk" {
+  var screen = if each(true, false) { Screen.open(Season.new(7)) } else { Screen() }
+  screen.press("\rtsu")
+  sunset = screen.app
+  screen.press("t")
+  expect screen.app == sunset
+
+  screen.press("n\rtun\rw")
+  expect screen.app.seed == 9 and is_about(screen.time_between(20, 30), 1.5s)
+}
+
+test "a warning takes the line from the trot, and on gives it back" {
+  var screen = about_to_turn(0, :east, :right, pace_key: "t")
+  expect screen.shows(["The lead pair looks right"]) and not screen.says_trot()
+  screen.press("w")
+  expect screen.says_trot()
 }

@@ -44,6 +44,7 @@ fn play(program: exec.Command, steps: [(Str, Str)]) {
 fn main() {
   program = settings.program("PROGRAM") else panic("PROGRAM isn't set")
   play(program, [("", "Field "), ("w", "balk"), ("u", "missed")])
+  play(program, [("", "t trot"), ("t", "The team trots."), ("", "balk")])
 
   io.with_temp_folder(folder => {
     season = exec.any_command(program.words() + ["--season", "{folder.display()}/season.json"])
