@@ -265,3 +265,39 @@ fn is_abreast(a: Pose, b: Pose) -> Bool {
   gap = if a.heading % about_turn == 0 { a.at.x - b.at.x } else { a.at.y - b.at.y }
   (a.heading - b.heading) % 12 == 0 and gap.abs() <= 5 * 16
 }
+
+// Lets beats pass until the team has taken a step, or has stopped.
+fn wait_for_step(edit today: Day) {
+  before = lead(today)
+  while lead(today) == before and today.gait is :walking | :snagged and not today.is_over() {
+    today.tick()
+  }
+}
+
+// A stray call is made, and then the plowman works for some steps, calling "trot" at each or at
+// none.
+data Stretch { call: Call, steps: u8, trots: Bool }
+
+test "the same calls at the same places do the same at a trot, and never take longer" (
+  seed: Seed,
+  stretches: List<Stretch>,
+) {
+  var walk = Day.new(seed), trot = Day.new(seed)
+  for stretch in stretches + [Stretch { call: :on, steps: 255, trots: true }] {
+    if stretch.call is not :trot { walk.call(stretch.call) }
+    trot.call(stretch.call)
+    for _ in 0..stretch.steps {
+      for call in plowman_calls(walk, true) {
+        walk.call(call)
+        trot.call(call)
+      }
+
+      if stretch.trots { trot.call(:trot) }
+      wait_for_step(edit walk)
+      wait_for_step(edit trot)
+      if walk.is_over() { return }
+      expect trot.team == walk.team and trot.field == walk.field
+      expect trot.beats_left >= walk.beats_left
+    }
+  }
+}
