@@ -55,8 +55,14 @@ pub type Day {
   claim every method { @beats_left <= old @beats_left }
   claim every method { old @gait is :at_gate or @gait is not :at_gate }
   claim every method { old @beats_left > 0 or @field == old @field }
+  // Only a call starts a trot, and a team that has stopped isn't in one.
+  claim every pub method except [call] { old @is_trotting or not @is_trotting }
+  claim if @is_trotting { @gait is :walking | :snagged }
   // Only the clock moves the team. No call hurries the next step, or adds to a warning.
-  claim every pub method except [tick] { @beats_to_next_step == old @beats_to_next_step }
+  claim every pub method except [tick] {
+    @beats_to_next_step == old @beats_to_next_step
+      and @is_short_step_next == old @is_short_step_next
+  }
   claim every pub method except [tick] {
     every i in 0..pair_count {
       @team.pairs[i].pose == (old @team).pairs[i].pose
@@ -91,9 +97,45 @@ spec fn Day.may_turn(self, pair: PairIndex, side: Side) -> Bool {
   @team.may_turn(pair, side) and @beats_warned(pair) >= 20
 }
 
+// **The pace.** Whether the step that has just begun takes as long as it should. A trot halves only
+// a plain step straight ahead, and only swung heads can keep it from that.
+spec fn Day.has_kept_pace(self, before: Day) -> Bool {
+  (lead, lead_was) = (@team.pairs[0].pose, before.team.pairs[0].pose)
+  is_snagged = not @field.is_open(@team.plow.cell())
+  dragged = @team.pairs.count(pair => pair.mind.memory.is_surprised())
+  at_a_walk = if lead.at == lead_was.at {
+    10
+  } else if is_snagged {
+    8 + dragged
+  } else {
+    3 + dragged
+  }
+
+  is_walked = @beats_to_next_step == at_a_walk and @is_short_step_next == before.is_short_step_next
+  if not @is_trotting or lead.heading != lead_was.heading or is_snagged or dragged > 0 {
+    return is_walked
+  }
+
+  is_trotted = @beats_to_next_step == (if before.is_short_step_next { 1 } else { 2 })
+    and @is_short_step_next != before.is_short_step_next
+
+  is_trotted or (is_walked and any pair in @team.pairs { pair.mind.head() is not none })
+}
+
+// **A trot changes only the time.** What a step does to the team and the ground depends on those
+// two alone, and not on the pace or the clock.
+spec fn Day.is_one_step_from(self, oxen: Team, land: Field) -> Bool {
+  var stepped = oxen, plowed = land
+  if stepped.step(land) is :walked and stepped.plow != oxen.plow {
+    cut(edit plowed, stepped.plow, stepped.plow.minus(oxen.plow))
+  }
+
+  @team == stepped and @field == plowed
+}
+
 pub fn Day.new(seed: Seed, roster: Roster = Roster.untrained()) -> Day {
   claim result.team.is_fresh_from(roster)
-  claim result.beats_left == beats_in_day and result.gait is :at_gate
+  claim result.beats_left == beats_in_day and result.gait is :at_gate and not result.is_trotting
 
   Day { field: layout.crooked_field(seed), team: Team.new(gate, roster) }
 }
@@ -112,6 +154,8 @@ pub fn Day.call(edit self, call: Call) {
   }
 
   claim (@gait is :walking | :snagged) == (call is not :whoa)
+  claim @is_trotting == (call is :trot or (call is :on and old @is_trotting))
+  claim @field == old @field and @beats_left == old @beats_left
 
   if call is not :on { @is_trotting = call is :trot }
   match call {
@@ -148,6 +192,9 @@ pub fn Day.tick(edit self) {
     @beats_to_next_step >= 3 or @is_trotting
   }
 
+  claim if @team.pairs[0].pose != (old @team).pairs[0].pose { @has_kept_pace(old self) }
+  claim (@team == old @team and @field == old @field) or @is_one_step_from(old @team, old @field)
+  claim @is_trotting == (old @is_trotting and @gait is not :balked)
   claim every i in 0..pair_count { @has_warned_at_most(1, old self, i) }
 
   claim if geometry.side_of(@team.aim - (old @team).aim) is some(side) {
@@ -170,9 +217,8 @@ pub fn Day.tick(edit self) {
 fn Day.step(edit self) {
   require not @is_over()
   proved require @beats_to_next_step == 0
-  claim @team.pairs[0].pose == (old @team).pairs[0].pose
-    or @beats_to_next_step >= beats_per_step
-    or @is_trotting
+  claim @team.pairs[0].pose == (old @team).pairs[0].pose or @has_kept_pace(old self)
+  claim @is_one_step_from(old @team, old @field)
 
   (plow_was, heading_was) = (@team.plow, @team.pairs[0].pose.heading)
   match @team.step(@field) {
