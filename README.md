@@ -17,6 +17,7 @@ It needs a terminal of at least 80 by 24. A taller one shows more of the field.
 | → or d | right | The same, to their right |
 | ↑ or w | on | Walk on. Any pair whose heads are swung gives up its turn |
 | ↓ or s | whoa | Stand still. The sun doesn't |
+| t | trot | Twice the pace on the straight, until you call left, right or whoa, or the lead pair balks |
 
 `p` pauses, `u` unyokes the team to end the day early, and `q` quits. From the map, `n` goes on to
 the next field and `r` tries the same one again. If the map has many habits to list, it writes `L` and
@@ -26,6 +27,9 @@ Keys are lower case, so with Caps Lock on only the arrows make calls.
 
 - **Swing early.** The plow is 13 columns behind the lead pair, and cuts every corner. Call a turn
   three or four columns short of the hedge, and come back for the headlands if there's light.
+- **Trot the furrows.** A trot plows the same ground and teaches the same habits. Turns and snags
+  take as long as ever, so you can call a turn and press `t` at once. When heads swing, the team
+  walks the last few steps, so that you still have a second to call "on".
 - **Sidestep** a tree by calling one way and then quickly the other.
 - **Watch their heads.** After two turns near one place, Quick & Nimble take that turn by themselves.
   Their heads light up and swing that way first. A turn that the pairs expect is quicker.
@@ -78,8 +82,14 @@ These hold on every field, whatever is called and when, with the pairs in any or
   sunset gives the same morning as opening the season that ends with that day.
 - **Tugs.** No pair tugs for a turn that the oxen between it and the lead have already made.
 - **Warning.** Before a turn or a tug, the pair's heads have been swung to that side for at least six
-  steps that the team walked, and at least a second of the game's clock. A step takes at least
-  0.15 seconds, and no call hurries one.
+  steps that the team walked, and at least a second of the game's clock, even at a trot.
+- **Pace.** A step at a walk takes 0.15 seconds, and longer in a snag, a shuffle or while pairs are
+  dragged round. Those steps, and any in which the lead pair turns, take the same time at a trot. A
+  trot's other steps take 0.1 and 0.05 seconds by turns, but may be walked while heads are swung. No
+  call hurries a step that has begun.
+- **Trot.** A day begins at a walk, and only "trot" starts a trot. Left, right, whoa and a balk end it,
+  and no other call or step does. The call changes nothing about the team or the ground, and a step
+  does the same to both at either pace.
 - **Calls.** "On" straightens every head and leaves the team's aim alone. "Whoa" changes nothing
   about the team but stops it until the next call. Left and right move the aim a quarter turn to the
   oxen's own left or right, unless they're already making an about-turn that way. With no turn left to
@@ -104,6 +114,7 @@ prove safe are checked at run time.
   direction and side.
 - That the game's clock keeps real time, and that each key makes its call.
 - That a team that's been called on does take its steps, and can always be called out of a corner.
+- That a trot walks no more of a warning than it has to.
 - That a pair does act on a habit, how far it turns, and which way a tug moves it.
 - That habits help and mislead, that "on" weakens them, and when the screen advises it.
 - The shape of the fields, the plow's path and which cells it cuts.
@@ -112,4 +123,5 @@ prove safe are checked at run time.
 - All else that's drawn, including the score, the maps and the harvest table.
 
 The tests include whole days and seasons with random calls, where an onlooker keeps its own record of
-each pair's turns and warnings, and runs of the built program with and without a season.
+each pair's turns and warnings, days with the same calls at a walk and at a trot, and runs of the built
+program with and without a season.
