@@ -86,7 +86,7 @@ These hold on every field, whatever is called and when, with the pairs in any or
 - **Pace.** A step at a walk takes 0.15 seconds, and longer in a snag, a shuffle or while pairs are
   dragged round. Those steps, and any in which the lead pair turns, take the same time at a trot. A
   trot's other steps take 0.1 and 0.05 seconds by turns, but may be walked while heads are swung. No
-  call hurries a step that has begun.
+  call hurries a step that has begun, and a team that's on the move tries the next as soon as it ends.
 - **Trot.** A day begins at a walk, and only "trot" starts a trot. Left, right, whoa and a balk end it,
   and no other call or step does. The call changes nothing about the team or the ground, and a step
   does the same to both at either pace.
@@ -113,7 +113,7 @@ prove safe are checked at run time.
 - That the warning shows. Each pair's heads are checked on the field and on its card, for every
   direction and side.
 - That the game's clock keeps real time, and that each key makes its call.
-- That a team that's been called on does take its steps, and can always be called out of a corner.
+- That a team can always be called out of a corner.
 - That a trot walks no more of a warning than it has to.
 - That a pair does act on a habit, how far it turns, and which way a tug moves it.
 - That habits help and mislead, that "on" weakens them, and when the screen advises it.

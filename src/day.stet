@@ -193,7 +193,19 @@ pub fn Day.tick(edit self) {
   }
 
   claim if @team.pairs[0].pose != (old @team).pairs[0].pose { @has_kept_pace(old self) }
-  claim (@team == old @team and @field == old @field) or @is_one_step_from(old @team, old @field)
+
+  // A team that's on the move waits no longer than that, and does nothing between its steps.
+  spec is_moving = (old @gait) is :walking | :snagged and not (old self).is_over()
+  claim if is_moving and old @beats_to_next_step > 1 {
+    @beats_to_next_step == old @beats_to_next_step - 1
+  }
+
+  claim if is_moving and old @beats_to_next_step <= 1 {
+    @is_one_step_from(old @team, old @field)
+  } else {
+    @team == old @team and @field == old @field and @is_short_step_next == old @is_short_step_next
+  }
+
   claim @is_trotting == (old @is_trotting and @gait is not :balked)
   claim every i in 0..pair_count { @has_warned_at_most(1, old self, i) }
 
@@ -219,6 +231,8 @@ fn Day.step(edit self) {
   proved require @beats_to_next_step == 0
   claim @team.pairs[0].pose == (old @team).pairs[0].pose or @has_kept_pace(old self)
   claim @is_one_step_from(old @team, old @field)
+  claim @is_trotting == (old @is_trotting and @gait is not :balked)
+  claim every i in 0..pair_count { @has_warned_at_most(0, old self, i) }
 
   (plow_was, heading_was) = (@team.plow, @team.pairs[0].pose.heading)
   match @team.step(@field) {
