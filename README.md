@@ -67,34 +67,37 @@ These hold on every field, whatever is called and when, with the pairs in any or
 
 - **Evidence.** A pair starts a turn or a tug unasked only within a step of a habit's place, facing
   that habit's way. It has to remember enough turns to that side, from that direction, within four
-  steps of the place, as in the table above. Places are measured along the furrow, on the lead pair's
-  track.
-- **Memory.** A pair starts a season, or a day without one, with none. It learns from each of its own
-  steps along that track once. A turn is remembered once, when it ends. No call adds a turn or makes
-  one last longer. While enough of its turns agree, a pair has a habit to that side from that direction.
-- **Overnight.** Each pair starts the next day with exactly the turns that it remembered at sunset, in
-  order and with their gaps, and with no unfinished turn, warning, tug or call. Choosing a lead swaps
-  two pairs, each with its memory and its temper, and moves no other.
-- **Replays and the total.** A replay starts from the season as it stood that morning, with nothing
-  from the try that it replaces. Going on adds that day's score to the total once, and leaves the
-  earlier days alone.
+  steps of the place, as in the table above. Only distance along the furrow counts, so the turns may
+  have been in other furrows.
+- **Memory.** A new game or season starts with no turns remembered. A pair learns only from its own
+  steps in the lead pair's track, and remembers a turn once, when it ends. No call adds a turn to its
+  memory or keeps one there longer. While enough of its turns agree, a pair has a habit to that side
+  from that direction.
+- **Overnight.** In a season, each pair starts the next day with exactly the turns that it remembered
+  at sunset, each as near to being forgotten as it was. No unfinished turn, warning, tug or call carries
+  over. Choosing a lead swaps two pairs, each with its memory and its temper, and moves no other.
+- **Replays and the total.** A season's replay starts from the season as it stood that morning, with
+  nothing from the try that it replaces. Going on adds that day's score to the total once, and leaves
+  the earlier days alone.
 - **Saving.** Any season that's been played reads back from its saved text as it was. Going on from a
   sunset gives the same morning as opening the season that ends with that day.
 - **Tugs.** No pair tugs for a turn that the oxen between it and the lead have already made.
 - **Warning.** Before a turn or a tug, the pair's heads have been swung to that side for at least six
   steps that the team walked, and at least a second of the game's clock, even at a trot.
-- **Pace.** A step at a walk takes 0.15 seconds, and longer in a snag, a shuffle or while pairs are
-  dragged round. Those steps, and any in which the lead pair turns, take the same time at a trot. A
-  trot's other steps take 0.1 and 0.05 seconds by turns, but may be walked while heads are swung. No
-  call hurries a step that has begun, and a team that's on the move tries the next as soon as it ends.
-- **Trot.** A day begins at a walk, and only "trot" starts a trot. Left, right, whoa and a balk end it,
-  and no other call or step does. The call changes nothing about the team or the ground, and a step
-  does the same to both at either pace.
+- **Pace.** A step at a walk takes 0.15 seconds. It takes longer if the plow snags, the lead pair
+  shuffles round on the spot, or a pair is dragged round a turn that it didn't expect. Which turns a pair
+  expects is only tested. No call hurries a step that has begun, and a moving team tries its next step
+  as soon as the last one ends.
+- **Pace at a trot.** Two steps take 0.15 seconds. The slower steps above, and any in which the lead
+  pair turns, take as long as at a walk. So may a step while heads are swung.
+- **Trot.** A day begins at a walk, and only "trot" starts a trot. Left, right and whoa end it, and no
+  other call does. Otherwise it lasts until the lead pair balks, but when it balks is only tested. A trot
+  changes only the time: each step does the same to the team and the ground at either pace.
 - **Calls.** "On" straightens every head and leaves the team's aim alone. "Whoa" changes nothing
   about the team but stops it until the next call. Left and right move the aim a quarter turn to the
-  oxen's own left or right, unless they're already making an about-turn that way. With no turn left to
-  make, they always take two calls to one side. The lead pair turns toward the aim at every step,
-  even against a hedge, and never otherwise.
+  oxen's own left or right, unless they're already making an about-turn that way. A team that has
+  finished turning always accepts both calls of an about-turn. The lead pair turns toward the aim at
+  every step, even against a hedge, and never otherwise.
 - **Score.** It's the number of cells that have a furrow. Plowing a cell adds one the first time and
   nothing after that, and changes no other cell. Furrows, hedges and trees last all day.
 - **Yoke and chain.** The two oxen of a pair are always in different cells, at most two columns and
@@ -113,10 +116,12 @@ prove safe are checked at run time.
 - That the warning shows. Each pair's heads are checked on the field and on its card, for every
   direction and side.
 - That the game's clock keeps real time, and that each key makes its call.
-- That a team can always be called out of a corner.
+- That the lead pair balks just when it has no room ahead and no turn to make, and that a team can
+  always be called out of a corner.
 - That a trot walks no more of a warning than it has to.
 - That a pair does act on a habit, how far it turns, and which way a tug moves it.
 - That habits help and mislead, that "on" weakens them, and when the screen advises it.
+- That without a season, `n` and `r` start again with an untrained team.
 - The shape of the fields, the plow's path and which cells it cuts.
 - That each day of a season is on the right field, and that each sunset writes that season to FILE.
 - The refusals, and that a kill, a power cut or a failing disk leaves the old season or the new one.
