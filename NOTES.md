@@ -1,10 +1,7 @@
 # Notes
 
 ## Open questions
-- Is a second enough warning at a trot? The ticket's pace would cut a warning to 0.75 seconds or less,
-  and rule 2 has always meant a full second. So the rule is kept, and the team walks the end of a
-  warning that would be too short. Walking all of it would give the usual 1.5 seconds, and cost more
-  light on each furrow.
+None.
 
 ## Rules that must always hold
 1. An ox turns unasked only where it remembers turning that way recently. Each turn counts once, and
@@ -47,6 +44,7 @@
 - A habit repeats the latest turn that enough others agree with, in its place. It's an about-turn if
   that turn went half a circle or more, and otherwise a quarter. Unasked turns are remembered too, so
   a habit that's left alone grows. Tugs and sidesteps aren't remembered.
+- Of two opposite habits at one place, the older wins. A habit is as old as the turn that it repeats.
 - Only the pair in front turns the team. One behind it tugs: it shoulders out of line until the chain
   hauls it back, which kinks the furrow.
 - A pair doesn't tug if the team has turned that way anywhere between it and the lead, or is aiming to.
@@ -70,7 +68,8 @@
 - On the morning map, a line down the field stops at any cell that's half hedge or tree. A line across
   it shows wherever the habit's own row is open.
 - The order of the pairs is saved at sunset, so one that I choose and then quit is lost.
-- If a save fails, the next sunset saves every day so far. The reason is printed on quitting.
+- A save that fails is tried again only at a sunset, even on day 5, and then saves every day so far.
+  The reason is printed on quitting.
 - `--field` is refused with any FILE that exists, whatever it holds.
 - A new season isn't kept if the game can't use the terminal.
 - If two games have one FILE open, it holds the season of whichever saved last.

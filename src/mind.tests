@@ -72,3 +72,15 @@ test "a turn that's called ends the warning" {
   mind.observe(pose(45), pose(46, -1))
   expect mind.head() is none and mind.act() is none
 }
+
+test "of two opposite habits at one place, the older wins" {
+  older = each(Side.all)
+  var mind = Mind(Memory(:quick))
+  for bend in [6, 6, -6, -6].map(sweep => sweep * older.sign) {
+    mind.observe(pose(50), pose(50, bend))
+    mind.observe(pose(50, bend), pose(49, bend))
+  }
+
+  expect mind.memory.habits().size == 2
+  expect mind.walk(0, 45) is none and mind.head() == older and mind.walk(45, 60) == 50
+}
