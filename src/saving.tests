@@ -189,3 +189,35 @@ test "two games on one file leave the whole season of one of them" with scenario
     game.quit()
   })
 }
+
+// Quits a game whose save was refused, and checks the reason that it leaves on the terminal.
+fn Game.quit_after_refusal(edit self) {
+  @quit()
+  expect (@process.terminal_output() + @process.stderr()).contains("oxen.json has changed")
+}
+
+test "a second game doesn't wipe out the days that the first has saved" with scenarios {
+  scenarios.run(main.main, autostart: false, () => {
+    var first = Game("--field 7", "Day 1 of 5"), second = Game("", "Day 1 of 5")
+    first.press("\run\run\run", "Day 4 of 5")
+    first.quit()
+    saved = read_file("oxen.json")
+
+    second.press("\ru", "Season total")
+    expect read_file("oxen.json") == saved and second.screen().contains("The day wasn't saved.")
+    second.quit_after_refusal()
+    Game("", "Day 4 of 5").quit()
+  })
+}
+
+test "a file that's replaced during a day is left alone at sunset" with scenarios {
+  scenarios.run(main.main, autostart: false, () => {
+    var game = Game("--field 7", "Day 1 of 5")
+    game.press("\r", "to begin")
+    contents = each<Text>("hello", "", "x".repeat(2 << 20))
+    write_file("oxen.json", contents)
+    game.press("u", "Season total")
+    expect read_file("oxen.json") == contents and game.screen().contains("The day wasn't saved.")
+    game.quit_after_refusal()
+  })
+}
