@@ -2,6 +2,7 @@
 //
 // Runs the game on the terminal until the player quits.
 import cli
+import file_changes { Snapshot }
 import io
 import screen_io { ScreenIo }
 import terminal
@@ -19,6 +20,11 @@ data Options {
 }
 
 Options is cli.Cli { field as "--field N", season as "--season FILE" }
+
+// **Nothing is wiped out unseen.** Each of these looks at what's in a file's place before it writes.
+claim never uses files except [
+  files.read, io.save_new, Snapshot.replace_if_unchanged, Snapshot.remove_if_unchanged,
+]
 
 // How long the program has to finish after a signal such as SIGTERM.
 const time_to_stop = 5s

@@ -1,8 +1,8 @@
 // These tests run whole seasons through the real main, on a simulated machine with a disk.
 import extra/tui
 import server/scenarios {
-  HostProcess, becomes_true, main_host, read_file, run_command, set_disk_fault, start_command, wait,
-  write_file,
+  HostProcess, becomes_true, main_host, read_file, remove_file, run_command, set_disk_fault,
+  start_command, wait, write_file,
 }
 import ./main
 
@@ -219,5 +219,70 @@ test "a file that's replaced during a day is left alone at sunset" with scenario
     game.press("u", "Season total")
     expect read_file("oxen.json") == contents and game.screen().contains("The day wasn't saved.")
     game.quit_after_refusal()
+  })
+}
+
+// What may happen to a file that two games have open. At a sunset, a game puts a new pair in the
+// lead or doesn't, and afterward it goes on or replays.
+type Happening =
+  | sunset(is_second_game: Bool, swaps: Bool, replays: Bool)
+  | overwritten
+  | reformatted
+  | restored(version: u8)
+  | removed
+
+test "a game saves just when the file is gone, or is as that game last read or wrote it" (
+  happenings: [Happening; 5],
+) with scenarios {
+  set_time_limit(120s)
+  scenarios.run(main.main, autostart: false, () => {
+    var games = [Game("--field 7", "Day 1 of 5"), Game("", "Day 1 of 5")]
+    var versions: List<Text> = [read_file("oxen.json") else panic("a new season is saved at once")]
+    var last_seen = [versions[0], versions[0]]
+    for happening in happenings {
+      before = read_file("oxen.json")
+      match happening {
+        :overwritten => write_file("oxen.json", "hello")
+        :reformatted => write_file("oxen.json", "{before else ""}\n")
+        :restored(version) => write_file("oxen.json", versions[version % versions.size])
+        :removed => if before is not none { remove_file("oxen.json") }
+        :sunset(is_second_game, swaps, replays) => {
+          i = if is_second_game { 1 } else { 0 }
+          games[i].press(if swaps { "2\ru" } else { "\ru" }, "Season total")
+          now = read_file("oxen.json") else panic("a file that's gone is written afresh")
+          if before is none or before == last_seen[i] {
+            expect not games[i].screen().contains("saved")
+            expect games[i].screen().contains("Day {now.count("score")} of 5")
+            last_seen[i] = now
+            versions.push(now)
+          } else {
+            expect now == before and games[i].screen().contains("The day wasn't saved.")
+          }
+
+          games[i].press(if replays { "r" } else { "n" }, "")
+        }
+      }
+    }
+
+    for game in games { game.quit() }
+  })
+}
+
+test "a game doesn't take a save of its own that half worked for a change" with scenarios {
+  scenarios.run(main.main, autostart: false, () => {
+    var game = Game("--field 7", "Day 1 of 5")
+    before = read_file("oxen.json")
+
+    // The second sync comes after the new season has taken the old one's place.
+    syncs = each(0, 1)
+    set_disk_fault(:error_after(syncs))
+    game.press("\ru", "The day wasn't saved")
+    expect (read_file("oxen.json") == before) == (syncs == 0)
+
+    set_disk_fault(:ok)
+    game.press("n\ru", "Day 2 of 5")
+    expect game.screen().contains("Season total") and not game.screen().contains("saved")
+    game.quit()
+    Game("", "Day 3 of 5").quit()
   })
 }
