@@ -19,6 +19,8 @@ None.
 10. The same calls at the same places plow the same ground and teach the same habits, at a trot or a
     walk, as far as the daylight goes.
 11. Only `t` starts a trot, and a day without it keeps a walk's pace throughout.
+12. A save never wipes out what something else has put in FILE. A game that has FILE to itself is
+    never told that FILE has changed, even after a save that failed.
 
 ## Other rules
 - The plow turns four columns by two rows at a time. It's never lifted, so it plows through turns.
@@ -72,4 +74,4 @@ None.
   The reason is printed on quitting.
 - `--field` is refused with any FILE that exists, whatever it holds.
 - A new season isn't kept if the game can't use the terminal.
-- If two games have one FILE open, it holds the season of whichever saved last.
+- A game whose FILE has changed plays on unsaved. It saves again if FILE is put back or removed.

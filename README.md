@@ -62,6 +62,14 @@ A FILE that can't be read or created, or isn't a whole, valid season, is refused
 `--field` with a FILE that exists is refused with status 2. If a later save fails, the sunset map says
 so, and the next sunset tries again. Without `--season`, nothing is written.
 
+A save replaces only what this game last read from FILE or wrote to it. If FILE holds anything else,
+such as another game's days, it's left alone, the save fails, and on quitting the game says that FILE
+has changed. A FILE that's gone is written afresh. The check has two limits:
+
+- It goes by FILE's bytes, so another game's save of the very same season isn't a change.
+- Two games on one machine that save at one instant take turns, and the second is refused. But what
+  any other program or machine writes in the instant between the check and the save can be lost.
+
 ## What's proved
 These hold on every field, whatever is called and when, with the pairs in any order.
 
@@ -81,6 +89,8 @@ These hold on every field, whatever is called and when, with the pairs in any or
   the earlier days alone.
 - **Saving.** Any season that's been played reads back from its saved text as it was. Going on from a
   sunset gives the same morning as opening the season that ends with that day.
+- **Changed files.** A save goes ahead only if it finds FILE gone, or holding what the game has on
+  record as its own. Keeping that record is only tested.
 - **Tugs.** No pair tugs for a turn that the oxen between it and the lead have already made.
 - **Warning.** Before a turn or a tug, the pair's heads have been swung to that side for at least six
   steps that the team walked, and at least a second of the game's clock, even at a trot.
@@ -108,8 +118,8 @@ These hold on every field, whatever is called and when, with the pairs in any or
 - **Sunset.** Once the day has begun, each tick of the game's clock brings sunset nearer, and nothing
   is plowed after it.
 
-The proofs stop at the state of the day and the season. They don't cover the keys, the real clock, the
-disk or the screen, and they don't rule out a panic: indexes and arithmetic that the compiler couldn't
+Otherwise the proofs stop at the state of the day and the season. They don't cover the keys, the real
+clock, the disk or the screen, and they don't rule out a panic: indexes and arithmetic that the compiler couldn't
 prove safe are checked at run time.
 
 ## What's only tested
@@ -125,6 +135,7 @@ prove safe are checked at run time.
 - The shape of the fields, the plow's path and which cells it cuts.
 - That each day of a season is on the right field, and that each sunset writes that season to FILE.
 - The refusals, and that a kill, a power cut or a failing disk leaves the old season or the new one.
+- Two games on one FILE, and a FILE that's replaced, restored or removed during play.
 - All else that's drawn, including the score, the maps and the harvest table.
 
 The tests include whole days and seasons with random calls, where an onlooker keeps its own record of

@@ -10,7 +10,7 @@ import extra/term_ui as ui
 import ./app { App }
 import ./layout { Seed }
 import ./season { Season }
-import ./season_file
+import ./season_file { SeasonFile }
 import ./view
 
 // Plow a crooked field with eight oxen who learn your turning places.
@@ -21,23 +21,32 @@ data Options {
 
 Options is cli.Cli { field as "--field N", season as "--season FILE" }
 
-// **Nothing is wiped out unseen.** Each of these looks at what's in a file's place before it writes.
+// **Nothing is wiped out unseen.** Each of these looks at a file before it changes it.
 claim never uses files except [
-  files.read, io.save_new, Snapshot.replace_if_unchanged, Snapshot.remove_if_unchanged,
+  files.read,
+  io.save_new,
+  Snapshot.replace_if_unchanged,
+  Snapshot.remove_if_unchanged,
 ]
 
 // How long the program has to finish after a signal such as SIGTERM.
 const time_to_stop = 5s
 
+// What lasts from one key to the next.
+data Game { app: App, file: SeasonFile? }
+
 // Takes over the terminal, runs the view until it ends, and then puts the terminal back.
-fn run_on_screen(edit app: App, file: Path?, edit has_begun: Bool) -> ui.Ending {
+fn run_on_screen(edit game: Game, edit has_begun: Bool) -> ui.Ending {
   (ending, received) = terminal.full_screen(time_to_stop, screen => with ScreenIo = screen.io() {
     has_begun = true
     ui.run(
-      edit app,
+      edit game,
       ui.Options { uses_mouse: false },
       (edit draft, edit provider) => with ui.View = edit provider {
-        view.show(edit draft, year => try_save(file else panic("a season has a file"), year))
+        view.show(edit draft.app, year => {
+          edit file = draft.file else panic("a season has a file")
+          try_save(edit file, year)
+        })
       },
     )
   })
@@ -48,9 +57,14 @@ fn run_on_screen(edit app: App, file: Path?, edit has_begun: Bool) -> ui.Ending 
 }
 
 // The screen has no room to say why a save failed. What's logged shows once it has been put back.
-fn try_save(file: Path, year: Season) -> Bool {
-  as_cleanup(() => season_file.save(file, year)) catch e {
-    Log.line("oxen: day {year.days.size} wasn't saved at sunset: {e}")
+fn try_save(edit file: SeasonFile, year: Season) -> Bool {
+  as_cleanup(() => file.save(year)) catch e {
+    unsaved: LogLine = "oxen: day {year.days.size} wasn't saved at sunset"
+    match e {
+      season_file.Changed(_) => Log.line("{unsaved}: {file.path.display()} has changed")
+      io.Error(reason) => Log.line("{unsaved}: {reason}")
+    }
+
     return false
   }
 
@@ -58,9 +72,9 @@ fn try_save(file: Path, year: Season) -> Bool {
 }
 
 // Returns the exit code, and whether the game got as far as the screen.
-fn play(take app: App, file: Path?) -> (u8, Bool) {
-  var state = app, has_begun = false
-  ending = run_on_screen(edit state, file, edit has_begun) catch e {
+fn play(take app: App, take file: SeasonFile?) -> (u8, Bool) {
+  var game = Game { app, file }, has_begun = false
+  ending = run_on_screen(edit game, edit has_begun) catch e {
     return (io.report(1, "oxen: can't use the terminal: {e}"), has_begun)
   }
 
@@ -74,24 +88,26 @@ fn first_field(options: Options) -> Seed {
   options.field else (1 + Random.below(layout.field_count))
 }
 
-fn start_season(file: Path, first: Seed) -> u8 {
+fn start_season(path: Path, first: Seed) -> u8 {
   year = Season.new(first)
-  season_file.create(file, year) catch e { return io.report(1, "oxen: can't start a season: {e}") }
+  file = season_file.create(path, year) catch e {
+    return io.report(1, "oxen: can't start a season: {e}")
+  }
 
   // Without a terminal, take the file back, so that the same command can be tried again.
   (code, has_begun) = play(App.open(year), file)
   if not has_begun {
-    io.remove(file) catch e { Log.line("oxen: {e}") }
+    file.remove() catch e { Log.line("oxen: {e}") }
   }
 
   code
 }
 
-fn resume_season(file: Path) -> u8 {
-  year = season_file.read(file) catch e {
+fn resume_season(path: Path) -> u8 {
+  (file, year) = season_file.open(path) catch e {
     return match e {
       season_file.NotASeason(_) =>
-        io.report(1, "oxen: {file.display()} isn't a whole, valid season")
+        io.report(1, "oxen: {path.display()} isn't a whole, valid season")
       io.Error(reason) => io.report(1, "oxen: can't open the season: {reason}")
     }
   }

@@ -172,7 +172,7 @@ test "whatever fails during a save, the file has the old season or the new" with
   })
 }
 
-test "two games on one file leave the whole season of one of them" with scenarios {
+test "of two games that save at once, one keeps all its days and the other is told" with scenarios {
   set_time_limit(120s)
   scenarios.run(main.main, autostart: false, () => {
     games = [Game("--field 7", "Day 1 of 5"), Game("", "Day 1 of 5")]
@@ -184,16 +184,15 @@ test "two games on one file leave the whole season of one of them" with scenario
 
     var game = Game("", "of 5")
     screen = game.screen()
-    expect (screen.contains("Day 3") and screen.contains("1 Lark"))
-      or (screen.contains("Day 2") and screen.contains("1 Duke"))
+    told = games.map(ended => ended.was_told_of_change())
+    expect (screen.contains("Day 3") and screen.contains("1 Lark") and told == [false, true])
+      or (screen.contains("Day 2") and screen.contains("1 Duke") and told == [true, false])
     game.quit()
   })
 }
 
-// Quits a game whose save was refused, and checks the reason that it leaves on the terminal.
-fn Game.quit_after_refusal(edit self) {
-  @quit()
-  expect (@process.terminal_output() + @process.stderr()).contains("oxen.json has changed")
+fn Game.was_told_of_change(self) -> Bool {
+  (@process.terminal_output() + @process.stderr()).contains("oxen.json has changed")
 }
 
 test "a second game doesn't wipe out the days that the first has saved" with scenarios {
@@ -205,7 +204,8 @@ test "a second game doesn't wipe out the days that the first has saved" with sce
 
     second.press("\ru", "Season total")
     expect read_file("oxen.json") == saved and second.screen().contains("The day wasn't saved.")
-    second.quit_after_refusal()
+    second.quit()
+    expect second.was_told_of_change()
     Game("", "Day 4 of 5").quit()
   })
 }
@@ -218,7 +218,8 @@ test "a file that's replaced during a day is left alone at sunset" with scenario
     write_file("oxen.json", contents)
     game.press("u", "Season total")
     expect read_file("oxen.json") == contents and game.screen().contains("The day wasn't saved.")
-    game.quit_after_refusal()
+    game.quit()
+    expect game.was_told_of_change()
   })
 }
 
@@ -259,7 +260,8 @@ test "a game saves just when the file is gone, or is as that game last read or w
             expect now == before and games[i].screen().contains("The day wasn't saved.")
           }
 
-          games[i].press(if replays { "r" } else { "n" }, "")
+          games[i].process.type_text(if replays { "r" } else { "n" })
+          expect becomes_true(1s, () => not games[i].screen().contains("Season total"))
         }
       }
     }

@@ -15,7 +15,7 @@ const saved = [
 
 fn read_text(text: Str) -> Season {
   Fs.files["season"] = copy text.bytes
-  read("season")
+  open("season").1
 }
 
 test "a saved season opens with its scores, its turns and the gaps between them" {
@@ -32,7 +32,7 @@ test "no part of a season is a season" {
 
 test "a device isn't a season, whatever it gives" {
   Fs.files["/dev/season"] = copy saved.bytes
-  expect read("/dev/season") fails NotASeason {}
+  expect open("/dev/season") fails NotASeason {}
 }
 
 test "a season that couldn't have been played is refused" {
@@ -68,8 +68,8 @@ test "whatever is played, each sunset's season is read back as it was" (
   plans: [Plan; 5],
 ) {
   var year = Season.new(seed)
-  create("season", year)
-  expect read("season") == year
+  var file = create("season", year)
+  expect open("season").1 == year
   for plan in plans {
     year.swap_with_lead(plan.lead)
     var today = year.dawn()
@@ -80,7 +80,48 @@ test "whatever is played, each sunset's season is read back as it was" (
 
     today.unyoke()
     year = year.after(today)
-    save("season", year)
-    expect read("season") == year
+    file.save(year)
+    expect open("season").1 == year
+  }
+}
+
+fn after_empty_day(year: Season) -> Season {
+  var today = year.dawn()
+  today.unyoke()
+  year.after(today)
+}
+
+test "a file that was edited by hand before it was opened can be saved" {
+  Fs.files["season"] = concat([saved, "\r\n"])
+  (opened, year) = open("season")
+  var file = opened
+  file.save(after_empty_day(year))
+  expect open("season").1 == after_empty_day(year)
+}
+
+test "whatever fails during some saves, the next one works" {
+  var year = Season.new(7)
+  var file = create("season", year)
+  simulate(() => {
+    for _ in 0..2 {
+      year = after_empty_day(year)
+      file.save(year) catch io.Error(_) {}
+    }
+  })
+
+  year = after_empty_day(year)
+  file.save(year)
+  expect open("season").1 == year
+}
+
+test "a new season is taken back only if nothing has replaced it" {
+  file = create("season", Season.new(7))
+  if each(false, true) {
+    Fs.files["season"] = copy saved.bytes
+    expect file.remove() fails io.Error { reason: :changed, .. }
+    expect Fs.files.has("season")
+  } else {
+    file.remove()
+    expect not Fs.files.has("season")
   }
 }
