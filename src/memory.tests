@@ -98,3 +98,61 @@ test "a turn that reverses out of another counts from where the pair first faces
   expect memory.turns
     == [Turn { place: Point { x: 802, y: 66 }, facing: :east, side: :right, sweep: 6 }]
 }
+
+// Some steps that all bend to one side, or go straight. Three of them make a quarter turn.
+data Stretch { side: Side?, steps: Steps }
+type Steps = Int where 1 <= it <= 7
+
+// The turn in the steps from `start` up to `end`, whose place is the number of its first step.
+data Span { start: Int, end: Int, turn: Turn }
+
+// A turn runs from where the pair faces square, for as long as its steps bend the same way.
+fn turns_in(bends: [Int]) -> List<Span> {
+  var spans = List<Span>(), start = 0
+  while start < bends.size {
+    var end = start + 1
+    if geometry.side_of(bends[start]) is some(side)
+        and geometry.compass(bends[..start].sum()) is some(facing) {
+      while bends.get(end) == bends[start] { end += 1 }
+      turn = Turn { place: Point { x: start, y: 0 }, facing, side, sweep: end - start }
+      spans.push(Span { start, end, turn })
+    }
+
+    start = end
+  }
+
+  spans
+}
+
+// A quarter turn and then a quarter turn back, with at most three straight steps between.
+fn is_sidestep(out: Span, back: Span, bends: [Int]) -> Bool {
+  out.turn.sweep == 3
+    and back.turn.sweep == 3
+    and out.turn.side != back.turn.side
+    and out.end <= back.start <= out.end + 3
+    and bends[out.end..back.start].all(bend => bend == 0)
+}
+
+test "on any path, a pair remembers its last turns of a quarter or more, apart from sidesteps" (
+  path: List<(Stretch, Bool)>,
+  temper: Temper,
+) {
+  // About half of the stretches are three steps long, so that sidesteps are common.
+  bends = path.flat_map(((stretch, is_three)) => {
+    List.filled(if is_three { 3 } else { stretch.steps }, stretch.side?.sign else 0)
+  }) + [0, 0, 0, 0]
+
+  var memory = Memory(temper)
+  for x, bend in bends {
+    heading = bends[..x].sum()
+    memory.observe(Pose { at: Point { x, y: 0 }, heading }, heading + bend)
+  }
+
+  spans = turns_in(bends)
+  counted = spans.filter(span => {
+    span.turn.sweep >= 3
+      and not spans.any(other => is_sidestep(span, other, bends) or is_sidestep(other, span, bends))
+  })
+
+  expect memory.turns == counted.last_items(temper.span).map(span => some(span.turn))
+}

@@ -77,6 +77,11 @@ data Witness {
   steps_with_head: Int = 0,
   beats_with_head: Int = 0,
   turning: SeenTurn? = none,
+  // The side of the last quarter turn, and the straight steps since, while a turn back could
+  // follow.
+  quarter: (Side, Int)? = none,
+  // That turn, unless it's half of a sidestep already.
+  in_doubt: SeenTurn? = none,
   turns: List<SeenTurn> = [],
   unasked_turns: Int = 0,
 }
@@ -89,13 +94,37 @@ fn Witness.see_step(edit self, from: Pose, to: Pose) {
   if to.at != from.at { @steps_with_head += 1 }
   bend = to.heading - from.heading
   if @turning is some(turn) and bend * turn.side.sign <= 0 {
-    if (from.heading - turn.from.heading).abs() >= 3 { @turns.push(turn) }
-    @turning = none
+    @see_end_of(turn, (from.heading - turn.from.heading).abs())
   }
 
   if @turning is none and bend != 0 and from.heading % 3 == 0 {
     @turning = SeenTurn { side: if bend < 0 { :left } else { :right }, from }
   }
+
+  (side, straight_steps) = @quarter else return
+  if @turning is some(turn) {
+    if turn.side == side or (to.heading - turn.from.heading).abs() > 3 { @rule_out_sidestep() }
+  } else if straight_steps < 3 {
+    @quarter = (side, straight_steps + 1)
+  } else {
+    @rule_out_sidestep()
+  }
+}
+
+fn Witness.see_end_of(edit self, turn: SeenTurn, sweep: Int) {
+  @turning = none
+  if sweep == 3 {
+    @in_doubt = if @quarter is none { turn } else { none }
+    @quarter = (turn.side, 0)
+  } else {
+    @rule_out_sidestep()
+    if sweep > 3 { @turns.push(turn) }
+  }
+}
+
+fn Witness.rule_out_sidestep(edit self) {
+  @quarter = none
+  if @in_doubt.take() is some(turn) { @turns.push(turn) }
 }
 
 fn Witness.see_unasked_turn(edit self, side: Side, from: Pose) {
@@ -114,7 +143,7 @@ fn Onlooker.new() -> Onlooker {
   Onlooker { witnesses: tempers.map(((span, needs)) => Witness { span, needs }), trail: Deque() }
 }
 
-// Of the days before, only the turns that were finished count.
+// Of the days before, only the turns that had come to count are kept.
 fn Onlooker.come_to_gate(edit self, start: Pose) {
   @trail = Deque()
   for back in 0..10 {
