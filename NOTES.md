@@ -1,7 +1,9 @@
 # Notes
 
 ## Open questions
-None.
+- Is the last of three quick quarter turns, such as right, left and right, remembered? It makes a
+  sidestep with the second, by the ticket's words, so none of the three is. A real turn that's called
+  straight after a sidestep can be lost that way, but no false one is learned.
 
 ## Rules that must always hold
 1. An ox turns unasked only where it remembers turning that way recently. Each turn counts once, and
@@ -21,6 +23,7 @@ None.
 11. Only `t` starts a trot, and a day without it keeps a walk's pace throughout.
 12. A save never wipes out what something else has put in FILE. A game that has FILE to itself is
     never told that FILE has changed, even after a save that failed.
+13. A sidestep leaves every pair's remembered turns as they were.
 
 ## Other rules
 - The plow turns four columns by two rows at a time. It's never lifted, so it plows through turns.
@@ -45,7 +48,12 @@ None.
   the same direction, and within four steps along the furrow, in whichever furrow.
 - A habit repeats the latest turn that enough others agree with, in its place. It's an about-turn if
   that turn went half a circle or more, and otherwise a quarter. Unasked turns are remembered too, so
-  a habit that's left alone grows. Tugs and sidesteps aren't remembered.
+  a habit that's left alone grows. Tugs aren't remembered.
+- A turn lasts until a step that doesn't bend its way. Standing or balking is no step, so it doesn't end
+  a turn, or use up a sidestep's three steps.
+- Each half of a sidestep is a quarter turn exactly. If the turn back goes farther, both are remembered.
+  If it stops short, the first is.
+- A pair doesn't warn of a habit that its last quarter turn will push out of its memory once it counts.
 - Of two opposite habits at one place, the older wins. A habit is as old as the turn that it repeats.
 - Only the pair in front turns the team. One behind it tugs: it shoulders out of line until the chain
   hauls it back, which kinks the furrow.
@@ -65,7 +73,8 @@ None.
 
 ## Other rules of a season
 - Overnight, a pair keeps the turns that it remembers, and the gaps that forgotten ones left. It loses
-  a turn that it hasn't yet walked out of, and any warning, tug or call.
+  a turn that hasn't yet come to count, and any warning, tug or call.
+- A season that was saved when sidesteps were remembered keeps them, as ordinary turns.
 - A place keeps its column and row in the next field, even if a hedge or a tree is there.
 - On the morning map, a line down the field stops at any cell that's half hedge or tree. A line across
   it shows wherever the habit's own row is open.

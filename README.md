@@ -30,7 +30,10 @@ Keys are lower case, so with Caps Lock on only the arrows make calls.
 - **Trot the furrows.** A trot plows the same ground and teaches the same habits. Turns and snags
   take as long as ever, so you can call a turn and press `t` at once. When heads swing, the team
   walks the last few steps, so that you still have a second to call "on".
-- **Sidestep** a tree by calling one way and then quickly the other.
+- **Sidestep** a tree by calling one way and then the other, within six steps. That's a quarter turn,
+  at most three straight steps and a quarter turn back. No pair remembers either half, even if the oxen
+  began it, or any smaller swerve. So a quarter turn counts only once it's too late for that, which is
+  at the fourth straight step. If the day ends first, it's lost.
 - **Watch their heads.** After two turns near one place, Quick & Nimble take that turn by themselves.
   Their heads light up and swing that way first. A turn that the pairs expect is quicker.
 - **Overrule them.** When the field narrows, their turn comes too late, and when it widens, too
@@ -78,8 +81,8 @@ These hold on every field, whatever is called and when, with the pairs in any or
   steps of the place, as in the table above. Only distance along the furrow counts, so the turns may
   have been in other furrows.
 - **Memory.** A new game or season starts with no turns remembered. A pair learns only from its own
-  steps in the lead pair's track, and remembers a turn once, when it ends. No call adds a turn to its
-  memory or keeps one there longer. While enough of its turns agree, a pair has a habit to that side
+  steps in the lead pair's track, and remembers a turn once, when it has ended and can't be half of a
+  sidestep. No call adds a turn to its memory or keeps one there longer. While enough of its turns agree, a pair has a habit to that side
   from that direction.
 - **Overnight.** In a season, each pair starts the next day with exactly the turns that it remembered
   at sunset, each as near to being forgotten as it was. No unfinished turn, warning, tug or call carries

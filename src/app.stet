@@ -19,6 +19,7 @@ pub fn App.new(seed: Seed) -> App {
     pair.mind.urge is :calm
       and pair.mind.memory.turns.is_empty()
       and pair.mind.memory.making is none
+      and pair.mind.memory.held is none
   }
 
   App { seed, day: Day.new(seed) }

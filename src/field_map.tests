@@ -91,7 +91,9 @@ fn pair_with(temper: Temper, habits: Int, bend: Int) -> Pair {
 
     for place in places {
       mind.observe(pose(place, heading), pose(place, heading + bend))
-      mind.observe(pose(place, heading + bend), pose(place, heading + bend))
+      for _ in 0..4 {
+        mind.observe(pose(place, heading + bend), pose(place, heading + bend))
+      }
     }
   }
 

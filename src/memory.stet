@@ -40,6 +40,13 @@ pub fn Turn.agrees_with(self, other: Turn) -> Bool {
     and -tolerance <= @facing.distance(@place, other.place) <= tolerance
 }
 
+// The most straight steps that a sidestep has between its two quarter turns.
+const sidestep_gap = 3
+
+// A quarter turn that a turn back may yet follow. If it was a turn back itself, it `is_sidestep`
+// whatever follows.
+pub data Quarter { turn: Turn, straight_steps: Size, is_sidestep: Bool }
+
 pub type Memory {
   pub readonly temper: Temper,
   // The pair's last turns, with the oldest first. One that it has been made to forget leaves a gap,
@@ -47,20 +54,29 @@ pub type Memory {
   pub readonly turns: List<Turn?>,
   // The turn that the pair is in the middle of.
   pub readonly making: Turn? = none,
+  // A quarter turn is held back from `turns` until it's too late to be half of a sidestep.
+  pub readonly held: Quarter? = none,
 }
   claim @turns.size <= @temper.span
-  // A sidestep isn't remembered.
+  // A swerve of less than a quarter isn't remembered.
   claim every remembered in @turns {
     if remembered is some(turn) { turn.sweep >= 3 }
+  }
+  claim if @held is some(quarter) { quarter.turn.sweep == 3 }
+  // The only turn that's made meanwhile is one back, which hasn't gone past a quarter.
+  claim if @held is some(quarter) and @making is some(back) {
+    back.side != quarter.turn.side and back.sweep <= 3
   }
 
 pub Memory is Json
 
 pub fn Memory.new(temper: Temper) -> Memory { Memory { temper, turns: [] } }
 
-// Whether each turn that the pair remembers, or is making, began within the edges of a field.
+// Whether each turn that the pair remembers, holds or is making began within the edges of a field.
 pub fn Memory.is_within_field(self) -> Bool {
-  @turns.all(turn => is_within_field(turn)) and is_within_field(@making)
+  @turns.all(turn => is_within_field(turn))
+    and is_within_field(@making)
+    and is_within_field(@held?.turn)
 }
 
 fn is_within_field(remembered: Turn?) -> Bool {
@@ -68,8 +84,8 @@ fn is_within_field(remembered: Turn?) -> Bool {
   field.has_point(turn.place)
 }
 
-// The memory after a night, which ends any turn that the pair hadn't finished.
-pub fn Memory.rested(self) -> Memory { Memory { temper: @temper, turns: @turns } }
+// The memory after a night, which loses any turn that hadn't come to count.
+pub fn Memory.rested(self) -> Memory { Memory { temper: @temper, turns: @turns, held: none } }
 
 fn Turn.is_backed_by(self, remembered: Turn?) -> Bool {
   remembered is some(other) and @agrees_with(other)
@@ -128,34 +144,69 @@ pub fn Memory.is_surprised(self) -> Bool {
   @making is some(turn) and not @habits().any(habit => habit.agrees_with(turn))
 }
 
+// Whether a step with this bend ends a turn that the pair is making.
+spec fn Memory.has_turn_ended(self, bend: Int) -> Bool {
+  @making is some(turn) and bend * turn.side.sign <= 0
+}
+
 // **One turn, one memory.** This is all that a step does to a memory. A turn is added once, at the
-// step that ends it, and each turn before it then moves one place nearer to being forgotten.
+// step that makes it count, and each turn before it then moves one place nearer to being forgotten.
 pub spec fn Memory.is_one_step_after(self, before: Memory, from: Pose, to: Heading) -> Bool {
   opaque
   bend = to - from.heading
-  if @temper != before.temper { return false }
-  if before.making is some(begun) and bend * begun.side.sign > 0 {
-    return @turns == before.turns
-      and @making is some(turn)
-      and turn == Turn { ..begun, sweep: turn.sweep }
-      and turn.sweep == begun.sweep + bend.abs()
+  if @temper != before.temper or not @follows_bend(before, from, bend) { return false }
+
+  // More than a quarter counts as soon as it ends.
+  ended = if before.has_turn_ended(bend) { before.making } else { none }
+  if ended is some(turn) and turn.sweep > 3 { return @has_added(before, turn) and @held is none }
+
+  // **A sidestep doesn't count.** A quarter turn that ends while another is held replaces it.
+  latest = if ended is some(turn) and turn.sweep == 3 {
+    some(Quarter { turn, straight_steps: 0, is_sidestep: before.held is not none })
+  } else {
+    before.held
   }
 
-  keeps_what_ended = if before.making is some(ended) and ended.sweep >= 3 {
-    @turns == before.turns.last_items(@temper.span - 1) + [before.making]
+  quarter = latest else return @turns == before.turns and @held is none
+  is_too_late = if @making is some(turn) {
+    turn.side == quarter.turn.side or turn.sweep > 3
+  } else {
+    quarter.straight_steps >= 3 or geometry.compass(from.heading) is none
+  }
+
+  if is_too_late {
+    @held is none
+      and if quarter.is_sidestep {
+        @turns == before.turns
+      } else {
+        @has_added(before, quarter.turn)
+      }
   } else {
     @turns == before.turns
+      and @held is some(now)
+      and now == Quarter { ..quarter, straight_steps: now.straight_steps }
+      and now.straight_steps == quarter.straight_steps + if @making is none { 1 } else { 0 }
   }
+}
 
-  keeps_what_ended
-    and if @making is some(turn) {
-      turn.place == from.at
-        and geometry.compass(from.heading) == some(turn.facing)
-        and 0 < turn.sweep
-        and turn.sweep == bend * turn.side.sign
-    } else {
-      bend == 0 or geometry.compass(from.heading) is none
-    }
+spec fn Memory.has_added(self, before: Memory, turn: Turn) -> Bool {
+  @turns == before.turns.last_items(@temper.span - 1) + [some(turn)]
+}
+
+// A turn begins where a pair that faces square bends, and goes on while it bends the same way.
+spec fn Memory.follows_bend(self, before: Memory, from: Pose, bend: Int) -> Bool {
+  turn = @making
+    else return (before.making is none or before.has_turn_ended(bend))
+      and (bend == 0 or geometry.compass(from.heading) is none)
+
+  if before.making is some(begun) and not before.has_turn_ended(bend) {
+    turn == Turn { ..begun, sweep: turn.sweep } and turn.sweep == begun.sweep + bend.abs()
+  } else {
+    turn.place == from.at
+      and geometry.compass(from.heading) == some(turn.facing)
+      and 0 < turn.sweep
+      and turn.sweep == bend * turn.side.sign
+  }
 }
 
 // A step on the field leaves no memory of anywhere else.
@@ -171,16 +222,22 @@ pub proof fn stays_within_field(now: Memory, before: Memory, from: Pose, to: Hea
 pub spec fn Memory.has_only_forgotten(self, before: Memory) -> Bool {
   @temper == before.temper
     and @making == before.making
+    and @held == before.held
     and @turns.size == before.turns.size
     and every i in 0..@turns.size { @turns[i] is none or @turns[i] == before.turns[i] }
 }
 
-// Follows one step of the pair's own. A turn is remembered when it ends, unless it was only a
-// sidestep of less than a quarter.
+// Follows one step of the pair's own. A turn is remembered once it has ended and can't be part of a
+// sidestep.
 pub fn Memory.observe(edit self, from: Pose, to: Heading) {
   // **No turn is imagined.** A pair remembers only a turn that it was making, and it begins one
   // only where its heading changes.
-  claim every turn in @turns { (old @turns).has(turn) or old @making == turn }
+  claim every turn in @turns {
+    (old @turns).has(turn)
+      or old @making == turn
+      or ((old @held) is some(quarter) and turn == some(quarter.turn))
+  }
+
   claim if @making is some(turn) {
     geometry.side_of(to - from.heading) == some(turn.side)
       and (turn.place == from.at or (old @making is some(begun) and turn.place == begun.place))
@@ -188,28 +245,62 @@ pub fn Memory.observe(edit self, from: Pose, to: Heading) {
 
   claim @is_one_step_after(old self, from, to)
 
-  // No step adds more than one piece of evidence, and one in the middle of a turn adds none.
-  spec ends_turn = (old @making) is some(begun) and (to - from.heading) * begun.side.sign <= 0
+  // No step adds more than one piece of evidence. It adds none unless it ends a turn, or lets go of
+  // one that was held.
   claim every remembered in @turns {
     if remembered is some(turn) {
-      @evidence(turn) <= (old self).evidence(turn) + if ends_turn { 1 } else { 0 }
+      may_add =
+        (old self).has_turn_ended(to - from.heading) or (old @held is not none and @held is none)
+      @evidence(turn) <= (old self).evidence(turn) + if may_add { 1 } else { 0 }
     }
   }
 
   bend = to - from.heading
+  var quarter = @held.take()
   if edit @making is some(turn) and geometry.side_of(bend) == some(turn.side) {
     turn.sweep += bend.abs()
-    return
+  } else {
+    if @making.take() is some(ended) {
+      if ended.sweep > quarter_turn { @remember(ended) }
+      if ended.sweep == quarter_turn {
+        quarter = Quarter { turn: ended, straight_steps: 0, is_sidestep: quarter is not none }
+      }
+    }
+
+    if geometry.side_of(bend) is some(side) and geometry.compass(from.heading) is some(facing) {
+      @making = Turn { place: from.at, facing, side, sweep: bend.abs() }
+    }
   }
 
-  if @making.take() is some(ended) and ended.sweep >= quarter_turn {
-    if @turns.size >= @temper.span { _ = @turns.remove(0) }
-    @turns.push(ended)
-  }
+  if quarter is some(last) { @hold_or_count(last, from.heading) }
+}
 
-  if geometry.side_of(bend) is some(side) and geometry.compass(from.heading) is some(facing) {
-    @making = Turn { place: from.at, facing, side, sweep: bend.abs() }
+// Holds a quarter turn for one more step, unless that step has made it too late for a sidestep.
+fn Memory.hold_or_count(edit self, quarter: Quarter, heading: Heading) {
+  proved require quarter.turn.sweep == quarter_turn
+
+  is_square = geometry.compass(heading) is not none
+  if @making is some(back) and back.side != quarter.turn.side and back.sweep <= quarter_turn {
+    @held = quarter
+  } else if @making is none and is_square and quarter.straight_steps < sidestep_gap {
+    @held = Quarter { ..quarter, straight_steps: quarter.straight_steps + 1 }
+  } else if not quarter.is_sidestep {
+    @remember(quarter.turn)
   }
+}
+
+fn Memory.remember(edit self, turn: Turn) {
+  proved require turn.sweep >= quarter_turn
+
+  if @turns.size >= @temper.span { _ = @turns.remove(0) }
+  @turns.push(turn)
+}
+
+// The memory as it will be if the pair keeps straight on until a held turn counts.
+pub fn Memory.settled(self) -> Memory {
+  var settled = @rested()
+  if @held is some(quarter) and not quarter.is_sidestep { settled.remember(quarter.turn) }
+  settled
 }
 
 // Weakens a habit, by forgetting the oldest turn that it rests on.

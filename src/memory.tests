@@ -1,4 +1,4 @@
-// Walks through a turn that begins in this column, and out of it.
+// Walks through a turn that begins in this column, and four steps out of it.
 fn Memory.turn_at(edit self, column: Int, from: Heading = 0, bend: Int = about_turn, y: Int = 64) {
   at = Point { x: column * pace, y }
   for done in 0..bend.abs() {
@@ -6,7 +6,7 @@ fn Memory.turn_at(edit self, column: Int, from: Heading = 0, bend: Int = about_t
     @observe(Pose { at: at.plus(Point { x: done, y: done }), heading }, heading + bend.sign())
   }
 
-  @observe(Pose { at, heading: from + bend }, from + bend)
+  for _ in 0..4 { @observe(Pose { at, heading: from + bend }, from + bend) }
 }
 
 fn Memory.habit_columns(self) -> List<Int> { @habits().map(habit => habit.place.x / pace) }
@@ -155,4 +155,30 @@ test "on any path, a pair remembers its last turns of a quarter or more, apart f
   })
 
   expect memory.turns == counted.last_items(temper.span).map(span => some(span.turn))
+}
+
+// Takes a step for each mark, which bends left, bends right or goes straight.
+fn Memory.walk(edit self, marks: Str) {
+  var heading = 0
+  for mark in marks.chars {
+    bend = if mark == '<' { -1 } else if mark == '>' { 1 } else { 0 }
+    @observe(Pose { at: Point { x: 0, y: 0 }, heading }, heading + bend)
+    heading += bend
+  }
+}
+
+test "a quarter turn counts at the step that makes it too late for a sidestep, and not before" {
+  marks = each(">>>----", ">>>->", ">>>---<<<<", ">>><<>", ">>><-", ">>><<<----<<<----")
+  var early = Memory(:quick), late = Memory(:quick)
+  early.walk(marks[..marks.size - 1])
+  late.walk(marks)
+  expect early.turns.is_empty() and early.rested() == Memory(:quick) and late.turns.size == 1
+}
+
+test "a sidestep ages no turn, even in a memory that's full" {
+  var memory = Memory(:quick)
+  for column in 0..8 { memory.turn_at(column) }
+  before = memory
+  memory.walk(each(">>><<<----", "<<<--->>>----", ">><<----", ">>><<<>>>----"))
+  expect memory == before
 }

@@ -16,6 +16,7 @@ pub type Urge = calm | warning(Warning) | heeding(Size)
 pub type Mind { pub readonly memory: Memory, pub readonly urge: Urge = :calm }
   claim if @urge is :warning(warning) {
     @memory.evidence(warning.habit) >= @memory.temper.needs
+      and @memory.settled().evidence(warning.habit) >= @memory.temper.needs
       and @memory.making is none
       and least_warning <= warning.steps_shown + warning.steps_left <= usual_warning
   }
@@ -84,6 +85,7 @@ pub fn Mind.observe(edit self, from: Pose, to: Pose) {
     @is_on_course(to, 1) and (had_run_out or @is_on_course(to, 0))
   }
 
+  @memory.observe(from, to.heading)
   if @urge is :warning(warning) and to.heading == from.heading {
     if warning.steps_left > 0 {
       @urge = :warning(Warning {
@@ -96,7 +98,6 @@ pub fn Mind.observe(edit self, from: Pose, to: Pose) {
     return
   }
 
-  @memory.observe(from, to.heading)
   @urge = if to.heading != from.heading {
     :calm
   } else if @urge is :heeding(steps) and steps > 0 {
@@ -106,17 +107,21 @@ pub fn Mind.observe(edit self, from: Pose, to: Pose) {
   }
 }
 
+// A quarter turn that's held will count before a warning runs out, and may push out the oldest
+// turn. So a pair warns only of a habit that it has both now and then.
 fn look_ahead(memory: Memory, pose: Pose) -> Urge {
   claim if result is :warning(warning) {
     memory.evidence(warning.habit) >= memory.temper.needs
+      and memory.settled().evidence(warning.habit) >= memory.temper.needs
       and warning.steps_shown == 0
       and least_warning <= warning.steps_left <= usual_warning
   }
 
-  for habit in memory.habits() {
+  for habit in memory.settled().habits() {
     steps_left = habit.facing.distance(pose.at, habit.place).floor_div(pace)
     if geometry.compass(pose.heading) == some(habit.facing)
-        and least_warning <= steps_left <= usual_warning {
+        and least_warning <= steps_left <= usual_warning
+        and memory.evidence(habit) >= memory.temper.needs {
       return :warning(Warning { habit, steps_shown: 0, steps_left })
     }
   }

@@ -84,3 +84,36 @@ test "of two opposite habits at one place, the older wins" {
   expect mind.memory.habits().size == 2
   expect mind.walk(0, 45) is none and mind.head() == older and mind.walk(45, 60) == 50
 }
+
+// A pair has a habit in column 50, and then makes some about-turns elsewhere. Last, it makes a
+// quarter turn that leaves it facing east in column 40.
+fn after_quarter_turn(about_turns: Int) -> Mind {
+  var mind = trained(2)
+  for _ in 0..about_turns {
+    mind.observe(pose(5, 6), pose(5, 0))
+    mind.observe(pose(5), pose(6))
+  }
+
+  mind.observe(pose(40, -3), pose(40))
+  mind
+}
+
+test "a quarter turn comes to count during a warning, unless it's a sidestep's first half" {
+  var mind = after_quarter_turn(0)
+  expect mind.walk(40, 43) is none and mind.head() == :right and mind.memory.turns.size == 2
+  if each(false, true) {
+    mind.observe(pose(43), pose(43, -3))
+    for _ in 0..4 { mind.observe(pose(43, -3), pose(43, -3)) }
+    expect mind == trained(2)
+  } else {
+    expect mind.walk(43, 44) is none and mind.memory.turns.size == 3 and mind.walk(44, 60) == 50
+  }
+}
+
+test "no pair warns of a habit that its last quarter turn is about to push out" {
+  (about_turns, head) = each((5, some(Side.right)), (6, none))
+  var mind = after_quarter_turn(about_turns)
+  for column in 40..50 {
+    expect mind.walk(column, column + 1) is none and mind.head() == head
+  }
+}

@@ -5,11 +5,13 @@ import ./team { PairIndex, Team, pair_count }
 
 // The lead pair comes first.
 pub type Roster { pub readonly memories: [Memory; pair_count] }
-  // Each pair is there once, and isn't in the middle of a turn.
+  // Each pair is there once, and has no turn that's yet to count.
   claim every i in 0..pair_count {
     every j in 0..i { @memories[i].temper != @memories[j].temper }
   }
-  claim every memory in @memories { memory.making is none and memory.is_within_field() }
+  claim every memory in @memories {
+    memory.making is none and memory.held is none and memory.is_within_field()
+  }
 
 pub Roster is Json
 

@@ -218,14 +218,19 @@ fn Team.turn_about_left(edit self, land: Field) {
   @walk(land, about_turn)
 }
 
-// Each lap steps south in column 30, and comes back to a different place in the west.
+// Each lap steps south in column 30, too far for a sidestep, and comes back to a different place in
+// the west.
 test "pairs that have learned a dogleg take it without a tug" {
   var team = Team.new(Point { x: 104, y: 64 })
   land = meadow()
   for lap in 0..5 {
     while team.lead().at.cell().column < 30 { team.walk(land, 1) }
     if team.pairs[0].mind.head() is none { team.call_turn(:right) }
-    team.walk(land, quarter_turn)
+    for _ in 0..quarter_turn + 4 {
+      team.walk(land, 1)
+      expect team.pairs.all(pair => pair.tug is none)
+    }
+
     team.call_turn(:left)
     for _ in 0..16 {
       team.walk(land, 1)
@@ -238,4 +243,27 @@ test "pairs that have learned a dogleg take it without a tug" {
   }
 
   expect team.unasked_turns == 3
+}
+
+// A team at the gate that has made the same quarter turn to the right in column 30 on four days.
+fn team_with_quarter_habit() -> Team {
+  var team = Team.new(Point { x: 104, y: 64 })
+  for _ in 0..4 {
+    while team.lead().at.cell().column < 30 { team.walk(meadow(), 1) }
+    if team.pairs[0].mind.head() is none { team.call_turn(:right) }
+    team.walk(meadow(), 16)
+    team = Team.new(Point { x: 104, y: 64 }, Roster.of(team))
+  }
+
+  team
+}
+
+test "no pair remembers a sidestep that the oxen began" {
+  var team = team_with_quarter_habit()
+  before = Roster.of(team)
+  while not team.is_turning_unasked { team.walk(meadow(), 1) }
+  team.walk(meadow(), quarter_turn - 1 + each(0..=3))
+  team.call_turn(:left)
+  team.walk(meadow(), 20)
+  expect team.unasked_turns == 1 and Roster.of(team) == before
 }
