@@ -267,3 +267,51 @@ test "no pair remembers a sidestep that the oxen began" {
   team.walk(meadow(), 20)
   expect team.unasked_turns == 1 and Roster.of(team) == before
 }
+
+// Goes out to one side by a quarter turn or less, and comes back. The team may balk on the
+// straight.
+data Swerve { side: Side, sweep: Sweep, steps_between: Few, steps_after: Few }
+type Sweep = Int where 1 <= it <= 3
+type Few = Int where 0 <= it <= 3
+
+fn Team.try_steps(edit self, land: Field, steps: Int) {
+  for _ in 0..steps { _ = @step(land) }
+}
+
+// Walks up to a tree that covers these rows, and begins to swerve some steps short of it.
+fn expect_nothing_learned(top: Int, bottom: Int, steps_short: Int, swerves: [Swerve]) {
+  land =
+    Field(cell => if 30 <= cell.column < 35 and top <= cell.row <= bottom { :tree } else { :sod })
+  var team = new_team(), turning: Side? = none
+  team.walk(land, 9 - steps_short)
+  for swerve in swerves {
+    // With no step between, this would only make the last turn back a longer one.
+    if turning == swerve.side { continue }
+
+    team.call_turn(swerve.side)
+    team.try_steps(land, swerve.sweep + if swerve.sweep == 3 { swerve.steps_between } else { 0 })
+    back = if swerve.side is :left { Side.right } else { :left }
+    team.call_turn(back)
+    team.try_steps(land, swerve.sweep)
+
+    end = team.lead()
+    team.try_steps(land, swerve.steps_after)
+    turning = if team.lead() == end { back } else { none }
+  }
+
+  team.walk(meadow(), 13)
+  expect team.lead().heading == 0 and Roster.of(team) == Roster.untrained()
+}
+
+test "no pair remembers two short sidesteps along a tree" {
+  swerve = Swerve { side: :left, sweep: 3, steps_between: 1, steps_after: 0 }
+  expect_nothing_learned(11, 12, 0, [swerve, Swerve { ..swerve, steps_between: 3 }])
+}
+
+test "no pair remembers any sidesteps, however the lead pair has to shuffle through them" (
+  rows: [Few; 2],
+  steps_short: Few,
+  swerves: [Swerve; 3],
+) {
+  expect_nothing_learned(11 - rows[0], 12 + rows[1], 2 * steps_short, swerves)
+}
