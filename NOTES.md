@@ -53,6 +53,9 @@
   a turn, or use up a sidestep's three steps.
 - Each half of a sidestep is a quarter turn exactly. If the turn back goes farther, both are remembered.
   If it stops short, the first is.
+- The pairs behind walk the lead pair's track without its shuffles, so two turns at a hedge can be one
+  to them. They keep no sidestep of their own, and no quarter turn that has yet to count when they come
+  to the end of one of the lead pair's.
 - A pair doesn't warn of a habit that its last quarter turn will push out of its memory once it counts.
 - Of two opposite habits at one place, the older wins. A habit is as old as the turn that it repeats.
 - Only the pair in front turns the team. One behind it tugs: it shoulders out of line until the chain

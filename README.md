@@ -133,6 +133,7 @@ prove safe are checked at run time.
   always be called out of a corner.
 - That a trot walks no more of a warning than it has to.
 - That a pair does act on a habit, how far it turns, and which way a tug moves it.
+- That a whole sidestep, from its first call to its last step, leaves each pair's turns as they were.
 - That habits help and mislead, that "on" weakens them, and when the screen advises it.
 - That without a season, `n` and `r` start again with an untrained team.
 - The shape of the fields, the plow's path and which cells it cuts.

@@ -234,6 +234,17 @@ fn Day.step(edit self) {
   claim @is_trotting == (old @is_trotting and @gait is not :balked)
   claim every i in 0..pair_count { @has_warned_at_most(0, old self, i) }
 
+  // These spare the proof of `tick` from looking into the team's step.
+  claim if geometry.side_of(@team.aim - (old @team).aim) is some(side) {
+    (old @team).may_turn(0, side) and (old @beats_since_swing)[0] > 20
+  }
+
+  claim every i in 0..pair_count {
+    if (old @team).pairs[i].tug is none and @team.pairs[i].tug is some(tug) {
+      (old @team).may_turn(i, tug.side) and (old @beats_since_swing)[i] > 20
+    }
+  }
+
   (plow_was, heading_was) = (@team.plow, @team.pairs[0].pose.heading)
   match @team.step(@field) {
     :balked => (@gait, @is_trotting) = (:balked, false)

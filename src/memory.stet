@@ -149,6 +149,25 @@ spec fn Memory.has_turn_ended(self, bend: Int) -> Bool {
   @making is some(turn) and bend * turn.side.sign <= 0
 }
 
+// Whether a step with this bend shows that the pair has just made a sidestep.
+pub fn Memory.has_sidestepped(self, bend: Int) -> Bool {
+  claim result == (@held is not none and @making?.sweep == 3 and @has_turn_ended(bend))
+
+  @held is not none
+    and @making is some(back)
+    and back.sweep == quarter_turn
+    and geometry.side_of(bend) != some(back.side)
+}
+
+// The memory without any quarter turn that has yet to count.
+pub fn Memory.without_quarters(self) -> Memory {
+  claim result.temper == @temper and result.turns == @turns and result.held is none
+  claim result.making == if @making?.sweep == 3 { none } else { @making }
+
+  making = if @making?.sweep == quarter_turn { none } else { @making }
+  Memory { ..copy self, making, held: none }
+}
+
 // **One turn, one memory.** This is all that a step does to a memory. A turn is added once, at the
 // step that makes it count, and each turn before it then moves one place nearer to being forgotten.
 pub spec fn Memory.is_one_step_after(self, before: Memory, from: Pose, to: Heading) -> Bool {

@@ -20,7 +20,7 @@ pub type Mind { pub readonly memory: Memory, pub readonly urge: Urge = :calm }
       and @memory.making is none
       and least_warning <= warning.steps_shown + warning.steps_left <= usual_warning
   }
-  claim every method except [observe] { @memory.has_only_forgotten(old @memory) }
+  claim every method except [observe, dismiss_sidestep] { @memory.has_only_forgotten(old @memory) }
 
 pub fn Mind.new(take memory: Memory) -> Mind { Mind { memory } }
 
@@ -105,6 +105,12 @@ pub fn Mind.observe(edit self, from: Pose, to: Pose) {
   } else {
     look_ahead(@memory, to)
   }
+}
+
+pub fn Mind.dismiss_sidestep(edit self) {
+  claim @memory == (old @memory).without_quarters() and @urge == old @urge
+
+  @memory = @memory.without_quarters()
 }
 
 // A quarter turn that's held will count before a warning runs out, and may push out the oldest

@@ -84,6 +84,7 @@ data Witness {
   in_doubt: SeenTurn? = none,
   turns: List<SeenTurn> = [],
   unasked_turns: Int = 0,
+  sidesteps: Int = 0,
 }
 
 fn Witness.see_head(edit self, head: Side?) {
@@ -114,12 +115,19 @@ fn Witness.see_step(edit self, from: Pose, to: Pose) {
 fn Witness.see_end_of(edit self, turn: SeenTurn, sweep: Int) {
   @turning = none
   if sweep == 3 {
+    if @quarter is not none { @sidesteps += 1 }
     @in_doubt = if @quarter is none { turn } else { none }
     @quarter = (turn.side, 0)
   } else {
     @rule_out_sidestep()
     if sweep > 3 { @turns.push(turn) }
   }
+}
+
+// Where the lead pair ended a sidestep, a pair behind keeps no quarter turn that's yet to count.
+fn Witness.pass_sidestep(edit self, heading: Int) {
+  (@quarter, @in_doubt) = (none, none)
+  if @turning is some(turn) and (heading - turn.from.heading).abs() == 3 { @turning = none }
 }
 
 fn Witness.rule_out_sidestep(edit self) {
@@ -135,8 +143,8 @@ fn Witness.see_unasked_turn(edit self, side: Side, from: Pose) {
 }
 
 // `trail` is each place where the lead pair has stood, with the latest first. The others follow it,
-// three steps apart.
-data Onlooker { witnesses: List<Witness>, trail: Deque<Pose> }
+// three steps apart. `sidestep_ends` counts places from the trail's other end.
+data Onlooker { witnesses: List<Witness>, trail: Deque<Pose>, sidestep_ends: List<Int> = [] }
 
 fn Onlooker.new() -> Onlooker {
   tempers = [(8, 2), (10, 3), (12, 3), (16, 4)]
@@ -145,7 +153,7 @@ fn Onlooker.new() -> Onlooker {
 
 // Of the days before, only the turns that had come to count are kept.
 fn Onlooker.come_to_gate(edit self, start: Pose) {
-  @trail = Deque()
+  (@trail, @sidestep_ends) = (Deque(), [])
   for back in 0..10 {
     @trail.push_back(Pose { ..start, at: start.at.minus(Point { x: 16 * back, y: 0 }) })
   }
@@ -157,6 +165,7 @@ fn Onlooker.come_to_gate(edit self, start: Pose) {
 fn Onlooker.watch_beat(edit self, edit today: Day) {
   before = copy today.team
   was = [@trail[0], @trail[3], @trail[6], @trail[9]]
+  (place, sidesteps) = (@trail.size, @witnesses[0].sidesteps)
   today.tick()
   if lead(today).at == was[0].at { @trail[0] = lead(today) } else { @trail.push_front(lead(today)) }
 
@@ -172,12 +181,21 @@ fn Onlooker.watch_beat(edit self, edit today: Day) {
       witness.see_unasked_turn(tug.side, was[i])
     }
 
-    if @trail[3 * i] != was[i] { witness.see_step(was[i], @trail[3 * i]) }
+    if @trail[3 * i] != was[i] {
+      if i > 0 and @sidestep_ends.any(end => end - (place - 3 * i) is 0 | 1) {
+        witness.pass_sidestep(was[i].heading)
+      }
+
+      witness.see_step(was[i], @trail[3 * i])
+    }
+
     witness.see_head(pair.mind.head())
 
     (left, right) = pair.oxen()
     expect today.field.is_open(left.cell()) and today.field.is_open(right.cell())
   }
+
+  if @witnesses[0].sidesteps > sidesteps { @sidestep_ends.push(place) }
 }
 
 // The plowman works for some beats, and then a stray call is made.

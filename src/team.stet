@@ -61,6 +61,9 @@ pub type Team {
   pub readonly plow: Point,
   // Where the lead pair is, and then where it was before each of its last steps.
   track: [Pose; track_size],
+  // The places on the track where a sidestep of the lead pair's ended. The track leaves out its
+  // shuffles, so the pairs behind can't always tell a sidestep by their own steps.
+  sidestep_ends: [Bool; track_size] = [false; track_size],
   // The heading that the lead pair is turning to, or is on.
   pub readonly aim: Heading,
   // The heading that it had when it last had no turn to make.
@@ -101,7 +104,7 @@ pub type Team {
   claim every pub method except [step] { @aim == old @aim or not @is_turning_unasked }
   // Only a step teaches a pair anything.
   claim every pub method except [step] {
-    @track == old @track and every i in 0..pair_count {
+    @track == old @track and @sidestep_ends == old @sidestep_ends and every i in 0..pair_count {
       @pairs[i].mind.memory.has_only_forgotten((old @pairs)[i].mind.memory)
     }
   }
@@ -222,10 +225,16 @@ fn has_room(land: Field, at: Point) -> Bool {
 // otherwise balks.
 pub type Progress = walked | shuffled | balked
 
+// Whether a following pair's next step is to or from the end of a sidestep.
+fn Team.meets_sidestep(self, pair: PairIndex) -> Bool {
+  pair > 0 and (@sidestep_ends[pair * spacing] or @sidestep_ends[pair * spacing - 1])
+}
+
 // All that one step along the track may do to a pair. It learns from that step once, and counts it
 // once toward a warning. It starts a tug only with cause, and a tug keeps its side and runs out.
-spec fn Pair.has_walked(self, before: Pair, from: Pose, to: Pose) -> Bool {
+spec fn Pair.has_walked(self, before: Pair, from: Pose, to: Pose, meets_sidestep: Bool) -> Bool {
   opaque
+  kept = if meets_sidestep { before.mind.memory.without_quarters() } else { before.mind.memory }
   is_tug_allowed = match (before.tug, @tug) {
     (_, none) => true
     (none, some(tug)) => before.may_turn(from, tug.side)
@@ -233,7 +242,7 @@ spec fn Pair.has_walked(self, before: Pair, from: Pose, to: Pose) -> Bool {
   }
 
   to.at.is_a_step_from(from.at)
-    and @mind.memory.is_one_step_after(before.mind.memory, from, to.heading)
+    and @mind.memory.is_one_step_after(kept, from, to.heading)
     and @mind.has_counted_one_step(before.mind)
     and is_tug_allowed
 }
@@ -244,8 +253,14 @@ proof fn open_ground_is_on_field(land: Field, at: Point) {
   prove if is_open_around(land, at) { land.at(at.cell()) is :sod | :furrow(_) }
 }
 
-proof fn walk_stays_within_field(now: Pair, before: Pair, from: Pose, to: Pose) {
-  claim if now.has_walked(before, from, to)
+proof fn walk_stays_within_field(
+  now: Pair,
+  before: Pair,
+  from: Pose,
+  to: Pose,
+  meets_sidestep: Bool,
+) {
+  claim if now.has_walked(before, from, to, meets_sidestep)
       and before.mind.memory.is_within_field()
       and field.has_point(from.at) {
     now.mind.memory.is_within_field()
@@ -272,7 +287,12 @@ pub fn Team.step(edit self, land: Field) -> Progress {
   // starts.
   claim every i in 0..pair_count {
     if result is :walked {
-      @pairs[i].has_walked((old @pairs)[i], (old @track)[i * spacing], @track[i * spacing])
+      @pairs[i].has_walked(
+        (old @pairs)[i],
+        (old @track)[i * spacing],
+        @track[i * spacing],
+        (old self).meets_sidestep(i),
+      )
     } else if result is :balked or i > 0 {
       @pairs[i] == (old @pairs)[i]
     }
@@ -301,6 +321,19 @@ pub fn Team.step(edit self, land: Field) -> Progress {
     @track[i] == (old @track)[if result is :walked { i - 1 } else { i }]
   }
 
+  // The end of each sidestep is marked where it happened, and nothing else is.
+  claim if result is :walked {
+    not @sidestep_ends[0]
+      and every i in 2..track_size { @sidestep_ends[i] == (old @sidestep_ends)[i - 1] }
+  } else {
+    every i in 1..track_size { @sidestep_ends[i] == (old @sidestep_ends)[i] }
+  }
+
+  claim @sidestep_ends[if result is :walked { 1 } else { 0 }]
+    == ((old @sidestep_ends)[0]
+      or (result is not :balked
+        and lead_was.mind.memory.has_sidestepped((@aim - lead_was.pose.heading).sign())))
+
   // The team walks whenever there's room, and never where there isn't.
   claim (result is :walked) == is_open_around(
     land,
@@ -317,6 +350,7 @@ pub fn Team.step(edit self, land: Field) -> Progress {
         (old @pairs)[i],
         (old @track)[i * spacing],
         @track[i * spacing],
+        (old self).meets_sidestep(i),
       )
       memory.stays_within_field(
         @pairs[0].mind.memory,
@@ -336,6 +370,7 @@ pub fn Team.step(edit self, land: Field) -> Progress {
   if not is_clear and heading == lead.heading { return :balked }
 
   if heading == @aim { @last_straight = heading }
+  if @pairs[0].mind.memory.has_sidestepped(heading - lead.heading) { @sidestep_ends[0] = true }
   if not is_clear {
     @track[0].heading = heading
     @pairs[0].pose.heading = heading
@@ -344,15 +379,23 @@ pub fn Team.step(edit self, land: Field) -> Progress {
   }
 
   track_was = @track
-  for i in reverse 1..track_size { @track[i] = @track[i - 1] }
-  @track[0] = next
+  meets_sidestep = [false, @meets_sidestep(1), @meets_sidestep(2), @meets_sidestep(3)]
+  for i in reverse 1..track_size {
+    (@track[i], @sidestep_ends[i]) = (@track[i - 1], @sidestep_ends[i - 1])
+  }
+
+  (@track[0], @sidestep_ends[0]) = (next, false)
   @pairs[0].lead(next)
   for i in 1..pair_count {
     invariant @pairs[i - 1].pose.at.is_within(2 * pace, @track[(i - 1) * spacing].at)
     invariant every j in 1..pair_count { j < i or @pairs[j] == (old @pairs)[j] }
     invariant every j in 0..i {
-      @pairs[j].has_walked((old @pairs)[j], track_was[j * spacing], @track[j * spacing])
-        and @pairs[j].is_on_course(@track[j * spacing])
+      @pairs[j].has_walked(
+        (old @pairs)[j],
+        track_was[j * spacing],
+        @track[j * spacing],
+        meets_sidestep[j],
+      ) and @pairs[j].is_on_course(@track[j * spacing])
     }
 
     invariant every j in 0..i {
@@ -373,12 +416,13 @@ pub fn Team.step(edit self, land: Field) -> Progress {
     }
 
     (from, to) = (track_was[i * spacing], @track[i * spacing])
-    @pairs[i].follow(from, to, track_was[..i * spacing], @aim)
+    @pairs[i].follow(from, to, track_was[..i * spacing], @aim, meets_sidestep[i])
     ahead = @pairs[i - 1].pose.at
     @pairs[i].take_place(land, to, ahead, ahead.minus(@track[(i - 1) * spacing].at))
 
     // Taking its place changed only where it stands.
-    prove @pairs[i].has_walked((old @pairs)[i], from, to) and @pairs[i].is_on_course(to)
+    prove @pairs[i].has_walked((old @pairs)[i], from, to, meets_sidestep[i])
+      and @pairs[i].is_on_course(to)
   }
 
   @plow = dragged(@plow, @pairs[pair_count - 1].pose.at)
@@ -403,7 +447,7 @@ fn Pair.lead(edit self, to: Pose) {
     warning.steps_left > 0 or to.heading != @pose.heading
   }
 
-  claim @has_walked(old self, old @pose, to) and @is_on_course(to)
+  claim @has_walked(old self, old @pose, to, false) and @is_on_course(to)
 
   @mind.observe(@pose, to)
   @pose = to
@@ -427,9 +471,9 @@ pub fn Team.will_tug(self, pair: PairIndex) -> Bool {
 }
 
 // A pair behind the lead acts on its habit by tugging, unless the team is turning that way anyway.
-fn Pair.follow(edit self, from: Pose, to: Pose, ahead: [Pose], aim: Heading) {
+fn Pair.follow(edit self, from: Pose, to: Pose, ahead: [Pose], aim: Heading, meets_sidestep: Bool) {
   proved require @is_on_course(from) and from.leads_to(to.at)
-  claim @has_walked(old self, from, to) and @is_on_course(to)
+  claim @has_walked(old self, from, to, meets_sidestep) and @is_on_course(to)
   claim if old @tug is none and @tug is some(tug) {
     every i in 0..ahead.size { (ahead[i].heading - from.heading) * tug.side.sign <= 0 }
   }
@@ -440,6 +484,7 @@ fn Pair.follow(edit self, from: Pose, to: Pose, ahead: [Pose], aim: Heading) {
     @tug = Tug { side: habit.side, stage: 0 }
   }
 
+  if meets_sidestep { @mind.dismiss_sidestep() }
   @mind.observe(from, to)
 }
 

@@ -281,9 +281,9 @@ fn Team.try_steps(edit self, land: Field, steps: Int) {
 // Walks up to a tree that covers these rows, and begins to swerve some steps short of it.
 fn expect_nothing_learned(top: Int, bottom: Int, steps_short: Int, swerves: [Swerve]) {
   land =
-    Field(cell => if 30 <= cell.column < 35 and top <= cell.row <= bottom { :tree } else { :sod })
-  var team = new_team(), turning: Side? = none
-  team.walk(land, 9 - steps_short)
+    Field(cell => if 22 <= cell.column < 27 and top <= cell.row <= bottom { :tree } else { :sod })
+  var team = Team.new(Point { x: 24, y: 384 }), turning: Side? = none
+  team.walk(land, 6 - steps_short)
   for swerve in swerves {
     // With no step between, this would only make the last turn back a longer one.
     if turning == swerve.side { continue }
