@@ -789,3 +789,15 @@ test "a turn back six steps after the first call makes a sidestep, and one after
   expect screen.side_panel().starts_with("1 Quick & Nimble\n{habits}\n2 Lark")
   expect screen.text().count("no habits") == if steps == 6 { 4 } else { 3 }
 }
+
+test "the pairs' names are on black on every screen, whatever the terminal's background is" {
+  var screen = after_lesson()
+  screen.press(each("", "n", "n\r"))
+  if screen.app.day.gait is :at_gate and each(false, true) {
+    screen.press("\rw")
+    _ = screen.walk_until(0, pair => pair.mind.head() is not none)
+  }
+
+  titles = screen.frame().runs().flat_map(runs => runs.filter(run => run.text.contains("&")))
+  expect titles.size == 4 and titles.all(run => run.style.background == :numbered(16))
+}
