@@ -72,6 +72,8 @@
 - A habit's letter marks where its turn begins, or the nearest free cell of its line.
 - The map draws two rows in one, so a furrow beside a hedge or a tree can show as that, and a habit's
   letter covers two cells even if they were missed. The counts are exact.
+- Text that the game colors has a background of the game's too, which is black off the field. All other
+  text is in the terminal's own colors.
 - Without `--season`, each field starts with an untrained team, and nothing is written.
 
 ## Other rules of a season

@@ -140,6 +140,7 @@ prove safe are checked at run time.
 - That each day of a season is on the right field, and that each sunset writes that season to FILE.
 - The refusals, and that a kill, a power cut or a failing disk leaves the old season or the new one.
 - Two games on one FILE, and a FILE that's replaced, restored or removed during play.
+- That colored text has a background that it differs from, with 16 colors or 256.
 - All else that's drawn, including the score, the maps and the harvest table.
 
 The tests include whole days and seasons with random calls, where an onlooker keeps its own record of

@@ -13,7 +13,7 @@ import ./team { Pair }
 // Each row of the map shows two rows of the field, so that all of it fits on the screen.
 const map_rows = field.rows / 2
 
-const missed_style = Style { color: :numbered(112) }
+const missed_style = figures.on_black(:numbered(112))
 
 const habit_legend = " habit: facing, turn, × times remembered"
 

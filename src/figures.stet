@@ -7,6 +7,9 @@ import ./team { Pair, Team }
 
 const black: Color = :numbered(16)
 
+// For colored text off the field, since the terminal's own background may be any color.
+pub fn on_black(color: Color) -> Style { Style { color, background: black } }
+
 // A head that's swung in warning stands out from everything else on the field.
 pub const alert = Style { color: :numbered(226), background: black, bold: true, reverse: true }
 

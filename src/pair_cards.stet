@@ -29,7 +29,7 @@ table faces(head: Side?) -> Str {
 // Pairs are numbered from the front.
 pub fn title(index: Int, pair: Pair) {
   ui.label(" {index + 1} {names(pair.mind.memory.temper)}", style: Style {
-    color: figures.coat(pair),
+    ..figures.on_black(figures.coat(pair)),
     bold: true,
   })
 }
@@ -37,7 +37,7 @@ pub fn title(index: Int, pair: Pair) {
 pub fn show(oxen: Team) {
   for index, pair in oxen.pairs {
     head = pair.mind.head()
-    coat = Style { color: figures.coat(pair) }
+    coat = figures.on_black(figures.coat(pair))
     title(index, pair)
     ui.label(horns(head), style: coat)
     ui.label(faces(head), style: coat)

@@ -11,10 +11,11 @@ pub table shade(ground: Ground) -> Color {
   :furrow(_) => :numbered(94)
 }
 
+// Each differs from its shade even on a terminal with 16 colors.
 table ink(ground: Ground) -> Color {
-  :hedge     => :numbered(28)
+  :hedge     => :numbered(29)
   :tree      => :numbered(120)
-  :sod       => :numbered(106)
+  :sod       => :numbered(107)
   :furrow(_) => :numbered(52)
 }
 

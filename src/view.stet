@@ -140,7 +140,7 @@ fn sky(today: Day, columns: Int) {
   span = columns - 14
   ahead = (today.beats_left * span).ceil_div(beats_in_day)
   path = "dawn {"·".repeat(span - ahead)}☼{"─".repeat(ahead)} sunset"
-  ui.label(path, style: Style { color: :yellow }, width: :fixed(columns))
+  ui.label(path, style: figures.on_black(:yellow), width: :fixed(columns))
 }
 
 // Shows the rows around the lead pair.
