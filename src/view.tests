@@ -428,12 +428,12 @@ fn Screen.shows(edit self, texts: [Str]) -> Bool {
   texts.all(wanted => text.contains(wanted)) and not text.contains("…")
 }
 
-// The columns of the map that have a habit's line or the letter A.
+// The columns of the map that have a habit's line or its letter.
 fn Screen.line_columns(edit self) -> Set<Int> {
   var columns = Set<Int>()
   for line in @text().lines()[1..21] {
     for column, mark in line.char_list().first_items(field.columns) {
-      if mark is '┊' | '┈' | 'A' { columns.add(column) }
+      if mark is '┊' | '┈' | 'A'..='Z' { columns.add(column) }
     }
   }
 
@@ -852,4 +852,45 @@ test "no text is lost in its background in a warning, after a failed save or at 
   }
 
   expect screen.shows(["Harvest"])
+}
+
+// The letters on the map, with their columns.
+fn Screen.letters(edit self) -> Map<Int, Char> {
+  var letters = Map<Int, Char>()
+  for line in @text().lines()[1..21] {
+    for column, mark in line.char_list().first_items(field.columns) {
+      if mark is 'A'..='Z' { letters[column] = mark }
+    }
+  }
+
+  letters
+}
+
+test "habits in three nearby columns have three lines, whichever pair leads" {
+  var screen = Screen.open(Season.new(7))
+  screen.press("4\rw")
+  screen.call_at([
+    (40, "dd"),
+    (20, "aa"),
+    (40, "dd"),
+    (14, "aa"),
+    (36, "dd"),
+    (8, "aa"),
+    (44, "dd"),
+  ])
+  while screen.app.day.gait is not :balked { screen.app.day.tick() }
+  screen.press("u")
+  expect screen.shows(["Score 357 "])
+
+  for key in ["", "n", "4"] {
+    screen.press(key)
+    letters = screen.letters()
+    expect letters.keys().sorted() == [36, 40, 44] and screen.line_columns() == Set.of([36, 40, 44])
+    for card in screen.side_panel().split_text("&").list()[1..] {
+      listed = letters.keys()
+        .sorted()
+        .filter(column => card.contains("\n{letters.get(column) else ' '} ►"))
+      expect listed == if card.starts_with(" Solomon") { [40] } else { [36, 44] }
+    }
+  }
 }
