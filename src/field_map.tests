@@ -142,3 +142,61 @@ test "the list is written out while it fits, and is in short once it doesn't" {
   parts = listed(Temper.all.map(temper => pair_with(temper, [4, 4, 4, last][Int(temper)], bend)))
   expect parts[0].lines()[1].trim_end() == row
 }
+
+// A turn in the middle of the field, where those of different pairs are often a few steps apart.
+data Lesson { x: Offset, y: Offset, facing: Compass, side: Side }
+type Offset = Int where 0 <= it <= 11
+
+fn taught(temper: Temper, lessons: [Lesson]) -> Pair {
+  var mind = Mind(Memory(temper))
+  for lesson in lessons {
+    at = Point { x: 400 + 12 * lesson.x, y: 400 + 12 * lesson.y }
+    from = Pose { at, heading: 3 * Int(lesson.facing) }
+    to = Pose { at, heading: from.heading + 6 * lesson.side.sign }
+    for _ in 0..temper.needs {
+      mind.observe(from, to)
+      mind.observe(to, to)
+    }
+  }
+
+  Pair { pose: pose(0, 0), mind }
+}
+
+// The letters in one pair's part of the list.
+fn letters_in(part: Str) -> List<Char> {
+  marks = part.char_list()
+  var letters = List<Char>()
+  for i, mark in marks {
+    if mark is '►' | '▼' | '◄' | '▲' { letters.push(marks[i - 2]) }
+  }
+
+  letters
+}
+
+test "each listed habit has its letter and its line on its own column or row" (
+  lessons: [[Lesson; 4]; 4],
+  hour: Hour,
+) {
+  pairs = Temper.all.map(temper => taught(temper, lessons[Int(temper)]))
+  land = Field(_ => if hour is :morning { :sod } else { :furrow(:level) })
+  map = map_of(land, habit_places(pairs), hour).map(line => line.char_list())
+  var meanings = Map<Char, (Compass, Side, Int)>()
+  for i, part in listed(pairs) {
+    (habits, names) = (pairs[i].mind.memory.habits(), letters_in(part))
+    expect names.size == habits.size
+    for j, habit in habits {
+      (column, row) = (habit.place.x / 16, habit.place.y / 32)
+      (own, line) = if habit.facing is :east | :west {
+        (column, map.map(marks => marks[column]))
+      } else {
+        (row, map[row / 2])
+      }
+
+      expect line.has(names[j]) and line.all(mark => mark is '┊' | '┈' | 'A'..='Z')
+      meaning = (habit.facing, habit.side, own)
+      expect meanings.get_or_insert(names[j], meaning) == meaning
+    }
+  }
+
+  expect map.sum(marks => marks.count(mark => mark is 'A'..='Z')) == meanings.size
+}
