@@ -24,6 +24,7 @@
 12. A save never wipes out what something else has put in FILE. A game that has FILE to itself is
     never told that FILE has changed, even after a save that failed.
 13. A sidestep leaves every pair's remembered turns as they were.
+14. Each habit that a map lists has its letter on that habit's own column or row.
 
 ## Other rules
 - The plow turns four columns by two rows at a time. It's never lifted, so it plows through turns.
@@ -69,7 +70,9 @@
 - "On" makes each pair that was warning forget the oldest turn behind that habit. Older turns last no
   longer for that. "On" doesn't stop a turn or a tug that has begun.
 - The map lists the habits that the team holds at sunset, and not those that it has lost.
-- A habit's letter marks where its turn begins, or the nearest free cell of its line.
+- A habit's letter marks where its turn begins, or the nearest free cell of its line. Habits share
+  a letter just if they have the same facing, side, and column or row, even if one is an about-turn.
+  Letters follow the order of the list, so swapping the lead can change them.
 - The map draws two rows in one, so a furrow beside a hedge or a tree can show as that, and a habit's
   letter covers two cells even if they were missed. The counts are exact.
 - Text that the game colors has a background of the game's too, which is black off the field. All other

@@ -72,12 +72,20 @@ table verdict(percent: Int) -> Str {
   else    => "The best furrows in the parish."
 }
 
-// Pairs whose habits agree share one place on the map.
+// Whether two habits face the same way and turn to the same side, on the same column or row.
+fn is_same_place(a: Turn, b: Turn) -> Bool {
+  (here, there) = (a.place.cell(), b.place.cell())
+  a.facing == b.facing
+    and a.side == b.side
+    and if a.facing is :east | :west { here.column == there.column } else { here.row == there.row }
+}
+
+// Each place has one line and one letter, however many pairs have a habit there.
 fn habit_places(pairs: [Pair]) -> List<Turn> {
   var places = List<Turn>()
   for pair in pairs {
     for habit in pair.mind.memory.habits() {
-      if not places.any(place => place.agrees_with(habit)) { places.push(habit) }
+      if not places.any(place => is_same_place(place, habit)) { places.push(habit) }
     }
   }
 
@@ -110,7 +118,7 @@ fn list_pairs(pairs: [Pair], places: [Turn]) {
 fn list_habits(pair: Pair, places: [Turn], is_crowded: Bool) {
   entries = pair.mind.memory.habits().map(habit => {
     place =
-      places.find_where(place => place.agrees_with(habit)) else panic("every habit has a place")
+      places.find_where(place => is_same_place(place, habit)) else panic("every habit has a place")
     turn = turn_name(habit.side, habit.is_about(), is_crowded)
     " {letter(place)} {pointer(habit.facing)} {turn}×{pair.mind.memory.evidence(habit)}"
   })
@@ -206,15 +214,17 @@ fn ground_behind_line(land: Field, habit: Turn, at: Cell, hour: Hour) -> Ground?
 }
 
 // Each letter goes on its habit's line, as near the start of the turn as the other letters allow.
+// Those on columns go first, since the letters of many rows could fill a column.
 fn put_letters(edit frame: Frame, places: [Turn]) {
   var taken = List<Cell>()
-  for index, habit in places {
+  lettered = List.filled_by(places.size, index => (letter(index), places[index]))
+  for (name, habit) in lettered.sorted_by(((_, place)) => place.facing is :north | :south) {
     start = start_of(habit)
     at = line_of(habit).min_by(cell => {
       (taken.has(cell), (cell.column - start.column).abs() + (cell.row - start.row).abs())
     }) else panic("a line crosses the map")
 
-    frame.put(at.column, at.row, letter(index), figures.alert)
+    frame.put(at.column, at.row, name, figures.alert)
     taken.push(at)
   }
 }

@@ -46,6 +46,16 @@ test "two habits that begin at one place each have a letter on the map" {
   expect map[2].starts_with("┈BA┈")
 }
 
+test "a column has room for its letter even if a habit on every row begins there" {
+  across = List.filled_by(map_rows, row => {
+    Turn { place: Point { x: 40, y: 64 * row }, facing: :north, side: :right, sweep: 3 }
+  })
+
+  map = map_of(Field(_ => :furrow(:level)), across + [Turn { ..across[5], facing: :east }])
+  for row in 0..map_rows { expect map[row].contains(letter(row)) }
+  expect map[5].starts_with("┈FU┈")
+}
+
 // A place in a corner of the map, so that many fall together.
 data Spot { column: Near, row: Near, facing: Compass }
 type Near = Int where 0 <= it <= 3
