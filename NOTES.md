@@ -30,6 +30,7 @@
 - The plow turns four columns by two rows at a time. It's never lifted, so it plows through turns.
 - The sun waits for the first call other than whoa. It also waits in a pause, and while the terminal
   is too small.
+- While `q` asks its question, only `y`, `p` and the terminal's own keys, such as Ctrl-C, do anything.
 - Left, right and trot also start a standing team. Left and right add up to an about-turn at most,
   counting any turn that the oxen began by themselves. The count starts again whenever the lead pair
   faces the way that it's been called, so a key that's held down keeps the team circling.

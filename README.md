@@ -19,9 +19,12 @@ It needs a terminal of at least 80 by 24. A taller one shows more of the field.
 | ↓ or s | whoa | Stand still. The sun doesn't |
 | t | trot | Twice the pace on the straight, until you call left, right or whoa, or the lead pair balks |
 
-`p` pauses, `u` unyokes the team to end the day early, and `q` quits. From the map, `n` goes on to
-the next field and `r` tries the same one again. If the map has many habits to list, it writes `L` and
-`R` for left and right, and `LL` and `RR` for about-turns.
+`p` pauses, `u` unyokes the team to end the day early, and `q` quits. Once the sun has started, and
+until it sets, `q` pauses and asks first: `y` quits and loses the day's plowing, and `p` goes on. Ctrl-C
+always quits at once, and so does `q` in a terminal that's too small.
+
+From the map, `n` goes on to the next field and `r` tries the same one again. If the map has many habits
+to list, it writes `L` and `R` for left and right, and `LL` and `RR` for about-turns.
 
 Keys are lower case, so with Caps Lock on only the arrows make calls.
 
@@ -128,7 +131,7 @@ prove safe are checked at run time.
 ## What's only tested
 - That the warning shows. Each pair's heads are checked on the field and on its card, for every
   direction and side.
-- That the game's clock keeps real time, and that each key makes its call.
+- That the game's clock keeps real time, that each key makes its call, and when `q` asks first.
 - That the lead pair balks just when it has no room ahead and no turn to make, and that a team can
   always be called out of a corner.
 - That a trot walks no more of a warning than it has to.

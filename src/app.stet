@@ -4,10 +4,13 @@ import ./layout { Seed }
 import ./season { Season }
 import ./team { PairIndex }
 
+// The pause that `q` makes asks whether to give up the day.
+pub type Pause = plain | asking_to_quit
+
 pub data App {
   seed: Seed,
   day: Day,
-  is_paused: Bool = false,
+  pause: Pause? = none,
   // The season as it stood this morning. Today joins it only when the player goes on.
   season: Season? = none,
   is_morning: Bool = false,

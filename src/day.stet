@@ -142,6 +142,9 @@ pub fn Day.new(seed: Seed, roster: Roster = Roster.untrained()) -> Day {
 
 pub fn Day.is_over(self) -> Bool { @beats_left == 0 }
 
+// Whether the sun has started, and hasn't set.
+pub fn Day.is_under_way(self) -> Bool { @gait is not :at_gate and not @is_over() }
+
 // Ends the day early.
 pub fn Day.unyoke(edit self) { @beats_left = 0 }
 

@@ -10,18 +10,19 @@ with Env = FakeEnv.new(),
   Stdout, Console = FakeStdout.new(),
   Terminal = FakeTerminal.new()
 
-test "q quits, and the terminal is put back" {
+test "q and y quit, and the terminal is put back" {
   // If the q were lost, the program would rightly keep running.
   run_as_written()
   Stdin.after(1s, "w")
   Stdin.after(2s, "q")
+  Stdin.after(3s, "y")
   expect main() == 0 and Terminal.mode is :normal
-  expect Stdout.out.contains("Field")
+  expect Stdout.out.contains("Field") and Stdout.out.contains("Quit and lose")
 }
 
-test "Ctrl-C isn't a success" {
+test "Ctrl-C quits at once, and isn't a success" {
   run_as_written()
-  Stdin.after(1s, "\x03")
+  Stdin.after(1s, each("\x03", "w\x03", "wq\x03"))
   expect main() == 130
 }
 

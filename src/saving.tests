@@ -28,8 +28,8 @@ fn Game.press(edit self, keys: Str, expected: Str) {
   expect becomes_true(1s, () => @screen().contains(expected))
 }
 
-fn Game.quit(self) {
-  @process.type_text("q")
+fn Game.quit(self, keys: Str = "q") {
+  @process.type_text(keys)
   expect @process.wait_for_exit(1s) == 0
 }
 
@@ -73,12 +73,18 @@ test "quitting before a sunset leaves the season as it was last saved" with scen
     Game("--field 7", "Day 1 of 5").quit()
     var game = Game("", "Field 7     Day 1 of 5")
     game.play_lesson()
-    if each(false, true) { game.plow_a_little("r") }
-    game.quit()
+    if each(false, true) {
+      game.plow_a_little("r")
+      game.quit("qy")
+    } else {
+      game.quit()
+    }
 
     game = Game("", "Day 2 of 5")
+    saved = read_file("oxen.json")
     game.plow_a_little("4")
-    game.quit()
+    game.quit("qy")
+    expect read_file("oxen.json") == saved
 
     game = Game("", "Day 2 of 5")
     game.play_second_day()

@@ -28,10 +28,18 @@ const call_keys: [(Key, Char, Call); 4] = [
 // This runs again after every key or timer, so the state changes only inside a handler. `save`
 // is called once at each sunset of a season, and returns whether it worked.
 pub fn show(edit app: App, save: fn(Season) -> Bool) {
-  if ui.is_pressed(:char('q')) { ui.quit() }
   ui.with_size((columns, rows) => {
+    is_too_small = columns < width or rows < least_height
+    if ui.is_pressed(:char('q')) {
+      if app.day.is_under_way() and not is_too_small {
+        app.pause = :asking_to_quit
+      } else {
+        ui.quit()
+      }
+    }
+
     // The day waits while the player can't see it.
-    if columns < width or rows < least_height {
+    if is_too_small {
       return ui.text("The field needs {width} columns and {least_height} rows. Press q to quit.")
     }
 
@@ -68,9 +76,17 @@ fn morning(edit app: App) {
 }
 
 fn plowing(edit app: App, save: fn(Season) -> Bool) {
-  if ui.is_pressed(:char('p')) { app.is_paused = not app.is_paused }
-  if ui.is_pressed(:char('u')) { app.day.unyoke() }
-  if not app.is_paused {
+  if ui.is_pressed(:char('p')) {
+    app.pause = if app.pause is none { :plain } else { none }
+  }
+
+  if app.pause == :asking_to_quit {
+    if ui.is_pressed(:char('y')) { ui.quit() }
+  } else if ui.is_pressed(:char('u')) {
+    app.day.unyoke()
+  }
+
+  if app.pause is none {
     for (key, letter, call) in call_keys {
       if ui.is_pressed(key) or ui.is_pressed(:char(letter)) { app.day.call(call) }
     }
@@ -90,7 +106,13 @@ fn plowing(edit app: App, save: fn(Season) -> Bool) {
     ui.column(width: :fill, () => pair_cards.show(app.day.team))
   })
 
-  ui.label(if app.is_paused { "Paused. Press p to go on." } else { news(app.day) })
+  // The question takes the place of the keys, which do nothing until it's answered.
+  if app.pause == :asking_to_quit {
+    ui.label("Quit and lose today's plowing? y quit, p go on", style: Style { bold: true })
+    return show_keys("")
+  }
+
+  ui.label(if app.pause is none { news(app.day) } else { "Paused. Press p to go on." })
   show_keys("←/a left   →/d right   ↑/w on   ↓/s whoa   t trot   p pause   u unyoke   q quit")
 }
 

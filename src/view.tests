@@ -519,7 +519,7 @@ test "a replay replaces the earlier try, even if it's worse" {
   expect screen.shows(["Day 1 of 5", "Season total 0"])
   screen.press("n")
   expect screen.shows(["Day 2 of 5"]) and screen.text().count("no habits") == 4
-  expect not screen.app.is_paused
+  expect screen.app.pause is none
 }
 
 test "a replay has that morning's memories and the order that was chosen" {
@@ -832,10 +832,10 @@ test "whatever is pressed, no text is lost in its background" (presses: List<(u8
   screen.press("n")
   for (choice, beats) in presses.first_items(20) {
     screen.expect_legible()
-    events = screen.session.active_events().filter(event => event is not :key(:char('q'), _))
-    if events.is_empty() { return }
+    events = screen.session.active_events()
     screen.session.send_event(events[choice % events.size])
     screen.expect_legible()
+    if screen.session.has_quit() { return }
     for _ in 0..beats { screen.app.day.tick() }
   }
 }
@@ -892,5 +892,68 @@ test "habits in three nearby columns have three lines, whichever pair leads" {
         .filter(column => card.contains("\n{letters.get(column) else ' '} ►"))
       expect listed == if card.starts_with(" Solomon") { [40] } else { [36, 44] }
     }
+  }
+}
+
+const question = "Quit and lose today's plowing? y quit, p go on"
+
+test "q in mid-furrow asks first, and p goes on at the same pace" {
+  var screen = Screen()
+  screen.press("t")
+  screen.call_at([(30, each("qq", "pq"))])
+  asked = screen.app
+  screen.press("au\rwtnr2\x1b[D")
+  screen.wait(20)
+  expect screen.shows([question]) and screen.app == asked and not screen.session.has_quit()
+
+  screen.press("p")
+  expect screen.says_trot() and is_about(screen.time_to_balk(), 1.8s)
+  expect screen.app.day.team.pairs[0].pose.at.cell().column == 54 and screen.shows(["Score 78 "])
+
+  screen.press("ypyp")
+  expect not screen.session.has_quit() and screen.shows(["balks"])
+  screen.press("qy")
+  expect screen.session.has_quit()
+}
+
+test "q quits at once at the gate and on a map" {
+  var screen = if each(true, false) { Screen.open(Season.new(7)) } else { Screen() }
+  screen.press(each("", "\r", "\rs", "\rp", "\rwu", "\rwpu", "\rwqpu", "\rwun"))
+  expect not screen.session.has_quit()
+  screen.press("q")
+  expect screen.session.has_quit()
+}
+
+test "q quits at once in a terminal that's too small, even if it has asked" {
+  var screen = Screen()
+  screen.press(each("w", "wq"))
+  screen.session.resize(each((79, 24), (1, 1), (0, 0)))
+  _ = screen.text()
+  screen.press("q")
+  expect screen.session.has_quit()
+}
+
+test "whatever is pressed, a day's plowing is given up only by a y that answers the question" (
+  presses: [(u8, Bool); 30],
+) {
+  var screen = Screen.open(Season.new(7))
+  screen.press("\rw")
+  for (choice, waits) in presses {
+    keys = "qqyppwasdtunr\r"
+    key = keys[choice % keys.size..][..1]
+    (was_asked, before) = (screen.shows([question]), screen.app.day)
+    screen.press(key)
+    if screen.session.has_quit() {
+      expect if was_asked {
+        key == "y"
+      } else {
+        key == "q" and (before.is_over() or before.gait is :at_gate)
+      }
+
+      return
+    }
+
+    if waits { screen.wait(1) }
+    if was_asked and key != "p" { expect screen.app.day == before and screen.shows([question]) }
   }
 }

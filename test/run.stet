@@ -16,8 +16,8 @@ fn wait_for(terminal: net.Conn, edit screen: tui.Pane, text: Str) {
   }
 }
 
-// Each step types its keys, and then waits for its text. After the last, the game is quit.
-fn play(program: exec.Command, steps: [(Str, Str)]) {
+// Each step types its keys, and then waits for its text. Then `quit` has to end the game.
+fn play(program: exec.Command, steps: [(Str, Str)], quit: Str = "q") {
   options = exec.Start {
     input: :terminal,
     output: :terminal,
@@ -34,7 +34,7 @@ fn play(program: exec.Command, steps: [(Str, Str)]) {
     wait_for(terminal, edit screen, text)
   }
 
-  terminal.add("q".bytes)
+  terminal.add(quit.bytes)
 
   // Read to the end, since it can't end while the terminal's buffer is full.
   while tasks.limit_waits(10s, () => terminal.next()) is not none {}
@@ -44,7 +44,11 @@ fn play(program: exec.Command, steps: [(Str, Str)]) {
 fn main() {
   program = settings.program("PROGRAM") else panic("PROGRAM isn't set")
   play(program, [("", "Field "), ("w", "balk"), ("u", "missed")])
-  play(program, [("", "t trot"), ("t", "The team trots."), ("", "balk")])
+  play(
+    program,
+    [("", "t trot"), ("t", "The team trots."), ("", "balk"), ("q", "Quit and lose")],
+    "y",
+  )
 
   io.with_temp_folder(folder => {
     season = exec.any_command(program.words() + ["--season", "{folder.display()}/season.json"])
