@@ -72,7 +72,7 @@ A save replaces only what this game last read from FILE or wrote to it. If FILE 
 such as another game's days, it's left alone, the save fails, and on quitting the game says that FILE
 has changed. A FILE that's gone is written afresh. The check has two limits:
 
-- It goes by FILE's bytes, so another game's save of the very same season isn't a change.
+- It goes by FILE's bytes, so writing the same bytes again isn't a change.
 - Two games on one machine that save at one instant take turns, and the second is refused. But what
   any other program or machine writes in the instant between the check and the save can be lost.
 
@@ -84,9 +84,10 @@ These hold on every field, whatever is called and when, with the pairs in any or
   steps of the place, as in the table above. Only distance along the furrow counts, so the turns may
   have been in other furrows.
 - **Memory.** A new game or season starts with no turns remembered. A pair learns only from its own
-  steps in the lead pair's track, and remembers a turn once, when it has ended and can't be half of a
-  sidestep. No call adds a turn to its memory or keeps one there longer. While enough of its turns agree, a pair has a habit to that side
-  from that direction.
+  steps in the lead pair's track. It remembers a turn at most once, after the turn has ended, and a
+  quarter turn only when its own steps can no longer make that half of a sidestep. No call adds a turn
+  to its memory or keeps one there longer. While enough of its turns agree, a pair has a habit to that
+  side from that direction.
 - **Overnight.** In a season, each pair starts the next day with exactly the turns that it remembered
   at sunset, each as near to being forgotten as it was. No unfinished turn, warning, tug or call carries
   over. Choosing a lead swaps two pairs, each with its memory and its temper, and moves no other.
@@ -124,9 +125,9 @@ These hold on every field, whatever is called and when, with the pairs in any or
 - **Sunset.** Once the day has begun, each tick of the game's clock brings sunset nearer, and nothing
   is plowed after it.
 
-Otherwise the proofs stop at the state of the day and the season. They don't cover the keys, the real
-clock, the disk or the screen, and they don't rule out a panic: indexes and arithmetic that the compiler couldn't
-prove safe are checked at run time.
+Apart from that check of FILE, the proofs stop at the state of the day and the season. They don't cover
+the keys, the real clock, the disk or the screen, and they don't rule out a panic: indexes and
+arithmetic that the compiler couldn't prove safe are checked at run time.
 
 ## What's only tested
 - That the warning shows. Each pair's heads are checked on the field and on its card, for every
@@ -136,7 +137,8 @@ prove safe are checked at run time.
   always be called out of a corner.
 - That a trot walks no more of a warning than it has to.
 - That a pair does act on a habit, how far it turns, and which way a tug moves it.
-- That a whole sidestep, from its first call to its last step, leaves each pair's turns as they were.
+- That a whole sidestep leaves each pair's turns as they were, even one that the lead pair shuffles
+  through.
 - That habits help and mislead, that "on" weakens them, and when the screen advises it.
 - That without a season, `n` and `r` start again with an untrained team.
 - The shape of the fields, the plow's path and which cells it cuts.

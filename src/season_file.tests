@@ -37,6 +37,8 @@ test "a device isn't a season, whatever it gives" {
 
 test "a season that couldn't have been played is refused" {
   outcome = `{"score":148,"percent_plowed":8,"unasked_turns":0,"lead":"quick"}`
+  quarter = `{"place":{"x":648,"y":64},"facing":"east","side":"right","sweep":3}`
+  held = `{"straight_steps":0,"is_sidestep":false,"turn":` + quarter + `}`
   (good, bad) = each<(Text, Text)>(
     (`"first_field":7`, `"first_field":0`),
     (`"first_field":7`, `"first_field":10000`),
@@ -50,6 +52,7 @@ test "a season that couldn't have been played is refused" {
     (`{"temper":"duke","turns":[]},`, ""),
     (`"duke","turns":[]`, `"duke"`),
     ("null,", "null,".repeat(8)),
+    (`"duke","turns":[]`, `"duke","turns":[],"held":` + held),
     ("648", "-1"),
     ("648", "960"),
     ("648", "9223372036854775807"),
