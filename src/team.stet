@@ -388,6 +388,8 @@ pub fn Team.step(edit self, land: Field) -> Progress {
   @pairs[0].lead(next)
   for i in 1..pair_count {
     invariant @pairs[i - 1].pose.at.is_within(2 * pace, @track[(i - 1) * spacing].at)
+
+    // The pairs that are still to move are as they were.
     invariant every j in 1..pair_count { j < i or @pairs[j] == (old @pairs)[j] }
     invariant every j in 0..i {
       @pairs[j].has_walked(
