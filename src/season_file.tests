@@ -1,4 +1,5 @@
 import system { FakeDisk, FakeLog }
+import tasks
 import ./day { Call }
 import ./layout
 import ./team { PairIndex }
@@ -127,4 +128,17 @@ test "a new season is taken back only if nothing has replaced it" {
     file.remove()
     expect not Fs.files.has("season")
   }
+}
+
+test "of two saves at one instant, one is kept and the other is refused" {
+  _ = create("season", Season.new(7))
+  simulate(only: [], () => {
+    kept = tasks.map([1, 2], 2, seed => {
+      var file = SeasonFile { path: "season", own: [json.encode(Season.new(7)).into_bytes()] }
+      file.save(Season.new(seed)) catch Changed(_) { return false }
+      true
+    })
+
+    expect kept == [1, 2].map(seed => open("season").1.first_field == seed) and kept.has(true)
+  })
 }
