@@ -1,14 +1,5 @@
 # Notes
 
-## Open questions
-- Is the last of three quick quarter turns, such as right, left and right, remembered? It makes a
-  sidestep with the second, by the ticket's words, so none of the three is. A real turn that's called
-  straight after a sidestep can be lost that way, but no false one is learned.
-- Should the pairs behind tell apart two turns that the lead pair's shuffles run together? Say that it
-  turns right, balks one step later, and sidesteps to the right. They walk that as one about-turn, and
-  remember it so, though the sidestep adds no turn. Telling them apart would change what they learn at
-  hedges with no sidestep, which the ticket doesn't ask for.
-
 ## Rules that must always hold
 1. An ox turns unasked only where it remembers turning that way recently. Each turn counts once, and
    is one that it made itself this season. A try that I replaced teaches it nothing.

@@ -76,6 +76,11 @@ has changed. A FILE that's gone is written afresh. The check has two limits:
 - Two games on one machine that save at one instant take turns, and the second is refused. But what
   any other program or machine writes in the instant between the check and the save can be lost.
 
+## Limits of the sidestep rule
+- None of three quick quarter turns, such as right, left and right, is remembered.
+- Where the lead pair shuffles at a hedge or a tree, the pairs behind may take two turns for one, or
+  lose a quarter turn that hasn't yet counted.
+
 ## What's proved
 These hold on every field, whatever is called and when, with the pairs in any order.
 
