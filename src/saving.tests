@@ -107,6 +107,15 @@ test "a replay replaces the saved day, and a finished season opens on its table"
   })
 }
 
+test "each day that ends in one burst of keys is saved" with scenarios {
+  scenarios.run(main.main, autostart: false, () => {
+    Game("--field 7", "Day 1 of 5").quit("3\run\ruq")
+    var game = Game("", "Field 9     Day 3 of 5")
+    expect ["1 Duke", "2 Lark", "3 Quick", "4 Stone"].all(title => game.screen().contains(title))
+    game.quit()
+  })
+}
+
 test "a save that fails is made up for at the next sunset" with scenarios {
   scenarios.run(main.main, autostart: false, () => {
     var game = Game("--field 7", "Day 1 of 5")
@@ -197,9 +206,9 @@ test "of two games that save at once, one keeps all its days and the other is to
   })
 }
 
-fn Game.was_told_of_change(self) -> Bool {
-  (@process.terminal_output() + @process.stderr()).contains("oxen.json has changed")
-}
+fn Game.printed(self) -> Text { @process.terminal_output() + @process.stderr() }
+
+fn Game.was_told_of_change(self) -> Bool { @printed().contains("oxen.json has changed") }
 
 test "a second game doesn't wipe out the days that the first has saved" with scenarios {
   scenarios.run(main.main, autostart: false, () => {
@@ -226,6 +235,48 @@ test "a file that's replaced during a day is left alone at sunset" with scenario
     expect read_file("oxen.json") == contents and game.screen().contains("The day wasn't saved.")
     game.quit()
     expect game.was_told_of_change()
+  })
+}
+
+test "a failed save is shown on its own sunset map, and only a sunset tries again" with scenarios {
+  scenarios.run(main.main, autostart: false, () => {
+    var game = Game("--field 7", "Day 1 of 5")
+    write_file("oxen.json", "hello")
+    game.press("\ru", "The day wasn't saved.")
+
+    // A simulated terminal shows the log at once, over the game, so Ctrl-L has to draw it afresh.
+    game.process.type_text("\x0c")
+    remove_file("oxen.json")
+    game.process.type_text("p2\r")
+    wait(1s)
+    expect game.screen().contains("The day wasn't saved.") and read_file("oxen.json") is none
+
+    game.press("r", "Morning.")
+    expect not game.screen().contains("saved") and read_file("oxen.json") is none
+
+    game.press("\ru", "Season total")
+    expect not game.screen().contains("saved")
+    game.quit()
+    expect game.process.terminal_output().count("wasn't saved at sunset") == 1
+    expect game.printed().contains("day 1 wasn't saved at sunset: oxen.json has changed")
+    Game("", "Day 2 of 5").quit()
+  })
+}
+
+test "a fifth day that wasn't saved is in the harvest, and isn't saved later" with scenarios {
+  scenarios.run(main.main, autostart: false, () => {
+    var game = Game("--field 7", "Day 1 of 5")
+    game.press("\run".repeat(4), "Day 5 of 5")
+    four_days = read_file("oxen.json") else panic("each sunset is saved")
+    write_file("oxen.json", "hello")
+    game.press("\ru", "The day wasn't saved.")
+
+    write_file("oxen.json", four_days)
+    game.press("n", "Harvest")
+    expect game.screen().count("Quick & Nimble") == 5
+    game.quit()
+    expect game.printed().contains("day 5 wasn't saved")
+    Game("", "Field 11    Day 5 of 5").quit()
   })
 }
 

@@ -957,3 +957,57 @@ test "whatever is pressed, a day's plowing is given up only by a y that answers 
     if was_asked and key != "p" { expect screen.app.day == before and screen.shows([question]) }
   }
 }
+
+test "the question outlasts a terminal that's too small, where only q does anything" {
+  var screen = Screen()
+  screen.press("t")
+  screen.wait(20)
+  screen.press("q")
+  asked = screen.frame().runs()
+
+  screen.session.resize((60, 20))
+  screen.press("ypu")
+  screen.wait(5)
+  screen.session.resize((80, 24))
+  expect screen.frame().runs() == asked and screen.shows([question])
+  expect not screen.session.has_quit()
+
+  screen.press("p")
+  expect screen.says_trot()
+  _ = screen.time_to_balk()
+  expect screen.shows(["Score 78 ", "balks"])
+}
+
+test "a pause at the gate takes no calls, and doesn't outlast its day" {
+  var screen = Screen()
+  screen.press("ptwd")
+  expect screen.shows(["Paused. Press p to go on."])
+
+  screen.press("p")
+  screen.wait(20)
+  expect screen.shows([`Call "on" to begin.`]) and screen.app.day == Day.new(7)
+
+  screen.press("pu")
+  expect screen.shows(["Score 0 ", " 0 plowed"])
+  screen.press("pr")
+  expect screen.shows([`Call "on" to begin.`]) and screen.app == App.new(7)
+}
+
+test "no pair remembers any of three quick quarter turns" {
+  var screen = Screen.open(Season.new(7))
+  for _ in 0..2 {
+    screen.press("\rw")
+    screen.walk_to(40)
+    screen.drive("d", 4)
+    screen.drive("a", 4)
+    screen.press("d")
+    while screen.app.day.team.pairs[0].pose.at.cell().row != 14 { screen.app.day.tick() }
+    screen.press("u")
+    expect screen.shows(["Score 108 "])
+    screen.press("n")
+  }
+
+  expect screen.shows(["Day 3 of 5"]) and screen.text().count("no habits") == 4
+  expect screen.saves.size == 2
+  expect screen.saves[1].roster.memories.all(memory => memory.turns.is_empty())
+}
