@@ -1,87 +1,106 @@
-// The state of the program. This module knows nothing about the screen.
+// Which screen is showing, with what that screen needs, and how the game gets from one to the next.
+// This module knows nothing about keys or drawing.
 import ./day { Day }
 import ./layout { Seed }
 import ./season { Season }
 import ./team { PairIndex }
 
+// The game without a season, which has nothing to save.
+pub type FreePlay = plowing(Seed, Plowing) | evening(Seed, Day)
+
+// Until the harvest, each screen has the season as it stood that morning. Today joins it only when
+// the player goes on.
+pub type SeasonPlay =
+  | morning(Morning)
+  | plowing(Season, Plowing)
+  | evening(Evening)
+  | harvest(Season)
+
+// From the gate until sunset.
+pub data Plowing { day: Day, pause: Pause? = none }
+
 // The pause that `q` makes asks whether to give up the day.
 pub type Pause = plain | asking_to_quit
 
-pub data App {
-  seed: Seed,
-  day: Day,
-  pause: Pause? = none,
-  // The season as it stood this morning. Today joins it only when the player goes on.
-  season: Season? = none,
-  is_morning: Bool = false,
-  has_save_failed: Bool = false,
-}
-
-pub fn App.new(seed: Seed) -> App {
-  claim every pair in result.day.team.pairs {
+pub fn FreePlay.new(seed: Seed) -> FreePlay {
+  claim result is :plowing(_, plowing) and every pair in plowing.day.team.pairs {
     pair.mind.urge is :calm
       and pair.mind.memory.turns.is_empty()
       and pair.mind.memory.making is none
       and pair.mind.memory.held is none
   }
 
-  App { seed, day: Day.new(seed) }
+  :plowing(seed, Plowing { day: Day.new(seed) })
 }
 
-// Whether a season's next day is about to begin, with nothing left over from any other try.
-pub spec fn App.is_morning_of(self, season: Season) -> Bool {
-  @season == some(season) and @is_morning and @day.team.is_fresh_from(season.roster)
+pub fn FreePlay.on_field_after(seed: Seed) -> FreePlay {
+  FreePlay.new(seed % layout.field_count + 1)
 }
 
-// A season that's finished has no use for the day that this sets out.
-pub fn App.open(season: Season) -> App {
-  claim result.is_morning_of(season)
-
-  App { seed: season.field_on(season.days.size), day: season.dawn(), season, is_morning: true }
-}
-
-pub fn App.swap_with_lead(edit self, pair: PairIndex) {
-  require @is_morning
-  claim if old @season is some(before) {
-    @season is some(now)
-      and now.days == before.days
-      and now.roster.has_swapped(before.roster, pair)
-      and @is_morning_of(now)
-  }
-
-  var season = copy @season else panic("only a season has mornings")
-  season.swap_with_lead(pair)
-  self = App.open(season)
-}
-
-// The season with today in it, once the sun has set. It's what is saved, and what tomorrow opens.
-pub fn App.season_tonight(self) -> Season? {
-  require @day.is_over()
-  claim match @season {
-    some(before) => result is some(now) and now.follows(before, @day)
-    none => result is none
-  }
-
-  @season.map(so_far => so_far.after(@day))
-}
-
-// Goes on from sunset to the next field.
-pub fn App.go_on(edit self) {
-  require @day.is_over()
-  claim if (old self).season_tonight() is some(season) {
-    self == App.open(season) and @is_morning_of(season)
-  }
-
-  self = if @season_tonight() is some(season) {
-    App.open(season)
+// Whether this is a season's next morning, or its harvest if it has no more.
+pub spec fn SeasonPlay.is_start_of(self, season: Season) -> Bool {
+  if season.is_finished() {
+    self == :harvest(season)
   } else {
-    App.new(@seed % layout.field_count + 1)
+    self is :morning(morning) and morning.season == season
   }
+}
+
+pub fn SeasonPlay.open(take season: Season) -> SeasonPlay {
+  claim result.is_start_of(season)
+
+  if season.is_finished() { :harvest(season) } else { :morning(Morning(season)) }
+}
+
+pub type Morning { pub readonly season: Season, pub readonly day: Day }
+  // Nothing is left over from any other day or try.
+  claim @day.team.is_fresh_from(@season.roster)
+
+fn Morning.new(take season: Season) -> Morning { Morning { day: season.dawn(), season } }
+
+pub fn Morning.swap_with_lead(edit self, pair: PairIndex) {
+  claim @season.days == (old @season).days
+  claim @season.roster.has_swapped((old @season).roster, pair)
+
+  var season = copy @season
+  season.swap_with_lead(pair)
+  self = Morning(season)
+}
+
+pub fn Morning.go_to_gate(self) -> SeasonPlay {
+  claim result is :plowing(season, plowing) and season == @season and plowing.day == @day
+
+  :plowing(copy @season, Plowing { day: copy @day })
+}
+
+pub type Evening {
+  pub readonly season: Season,
+  pub readonly day: Day,
+  // The season with today in it. It's what is saved, and what tomorrow opens.
+  pub readonly tonight: Season,
+  pub readonly is_saved: Bool,
+}
+  claim @tonight.follows(@season, @day)
+
+// The evening begins with the day's one save. `save` returns whether it worked.
+pub fn Evening.begin(take season: Season, take day: Day, save: fn(Season) -> Bool) -> Evening {
+  require day.is_over()
+  claim result.season == season and result.day == day
+
+  tonight = season.after(day)
+  is_saved = save(tonight)
+  Evening { season, day, tonight, is_saved }
+}
+
+pub fn Evening.go_on(self) -> SeasonPlay {
+  claim result == SeasonPlay.open(@tonight) and result.is_start_of(@tonight)
+
+  SeasonPlay.open(copy @tonight)
 }
 
 // Goes back to the start of the day. **The try that's replaced leaves nothing behind.**
-pub fn App.replay(edit self) {
-  claim if old @season is some(season) { self == App.open(season) and @is_morning_of(season) }
+pub fn Evening.replay(self) -> SeasonPlay {
+  claim result == SeasonPlay.open(@season) and result.is_start_of(@season)
 
-  self = if @season is some(season) { App.open(season) } else { App.new(@seed) }
+  SeasonPlay.open(copy @season)
 }

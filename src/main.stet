@@ -7,7 +7,7 @@ import io
 import screen_io { ScreenIo }
 import terminal
 import extra/term_ui as ui
-import ./app { App }
+import ./app { FreePlay, SeasonPlay }
 import ./layout { Seed }
 import ./season { Season }
 import ./season_file { SeasonFile }
@@ -33,7 +33,14 @@ claim never uses files except [
 const time_to_stop = 5s
 
 // What lasts from one key to the next.
-data Game { app: App, file: SeasonFile? }
+type Game = free_play(FreePlay) | season(SeasonPlay, SeasonFile)
+
+fn show(edit game: Game) {
+  match edit game {
+    :free_play(screen) => view.show_free_play(edit screen)
+    :season(screen, file) => view.show_season(edit screen, season => try_save(edit file, season))
+  }
+}
 
 // Takes over the terminal, runs the view until it ends, and then puts the terminal back.
 fn run_on_screen(edit game: Game, edit has_begun: Bool) -> ui.Ending {
@@ -42,12 +49,7 @@ fn run_on_screen(edit game: Game, edit has_begun: Bool) -> ui.Ending {
     ui.run(
       edit game,
       ui.Options { uses_mouse: false },
-      (edit draft, edit provider) => with ui.View = edit provider {
-        view.show(edit draft.app, year => {
-          edit file = draft.file else panic("a season has a file")
-          try_save(edit file, year)
-        })
-      },
+      (edit draft, edit provider) => with ui.View = edit provider { show(edit draft) },
     )
   })
 
@@ -72,8 +74,8 @@ fn try_save(edit file: SeasonFile, year: Season) -> Bool {
 }
 
 // Returns the exit code, and whether the game got as far as the screen.
-fn play(take app: App, take file: SeasonFile?) -> (u8, Bool) {
-  var game = Game { app, file }, has_begun = false
+fn play(take start: Game) -> (u8, Bool) {
+  var game = start, has_begun = false
   ending = run_on_screen(edit game, edit has_begun) catch e {
     return (io.report(1, "oxen: can't use the terminal: {e}"), has_begun)
   }
@@ -95,7 +97,7 @@ fn start_season(path: Path, first: Seed) -> u8 {
   }
 
   // Without a terminal, take the file back, so that the same command can be tried again.
-  (code, has_begun) = play(App.open(year), file)
+  (code, has_begun) = play(:season(SeasonPlay.open(year), file))
   if not has_begun {
     file.remove() catch e { Log.line("oxen: {e}") }
   }
@@ -112,12 +114,12 @@ fn resume_season(path: Path) -> u8 {
     }
   }
 
-  play(App.open(year), file).0
+  play(:season(SeasonPlay.open(year), file)).0
 }
 
 fn main() -> u8 {
   options = cli.read<Options>("oxen") catch e { return cli.report(e) }
-  file = options.season?.path() else return play(App.new(first_field(options)), none).0
+  file = options.season?.path() else return play(:free_play(FreePlay.new(first_field(options)))).0
   exists = io.exists(file) catch e { return io.report(1, "oxen: can't open the season: {e}") }
 
   if not exists { return start_season(file, first_field(options)) }

@@ -1,22 +1,25 @@
 // What the screen shows, and what each key does.
 import extra/term_ui as ui
 import extra/tui { Frame, Key, Style }
-import ./app { App }
+import ./app { Evening, FreePlay, Morning, Plowing, SeasonPlay }
 import ./day { Call, Day, beats_in_day }
+import ./field
 import ./field_map
 import ./figures
 import ./harvest
+import ./layout { Seed }
 import ./pair_cards
 import ./scenery
-import ./season { Season }
+import ./season { Season, length }
 import ./team { Team }
-import ./field
 
 const width = 80
 const least_height = 24
 
 // The rows above and below the field.
 const margin = 3
+
+const heading_width = 12
 
 const call_keys: [(Key, Char, Call); 4] = [
   (:left, 'a', :turn(:left)),
@@ -25,134 +28,187 @@ const call_keys: [(Key, Char, Call); 4] = [
   (:down, 's', :whoa),
 ]
 
-// This runs again after every key or timer, so the state changes only inside a handler. `save`
-// is called once at each sunset of a season, and returns whether it worked.
-pub fn show(edit app: App, save: fn(Season) -> Bool) {
-  ui.with_size((columns, rows) => {
-    is_too_small = columns < width or rows < least_height
-    if ui.is_pressed(:char('q')) {
-      if app.day.is_under_way() and not is_too_small {
-        app.pause = :asking_to_quit
-      } else {
-        ui.quit()
+// A view runs again after every key or timer, so the state changes only inside a handler.
+pub fn show_free_play(edit play: FreePlay) {
+  in_window(() => {
+    take_free_play_keys(edit play)
+    match play {
+      :plowing(seed, plowing) => {
+        free_play_top_line(seed, plowing.day)
+        show_plowing(plowing)
+      }
+      :evening(seed, today) => {
+        free_play_top_line(seed, today)
+        field_map.show_sunset(today)
+        show_keys("n next field   r this field again   q quit")
       }
     }
+  })
+}
 
-    // The day waits while the player can't see it.
-    if is_too_small {
+// `save` is called once at each sunset, and returns whether it worked.
+pub fn show_season(edit play: SeasonPlay, save: fn(Season) -> Bool) {
+  in_window(() => {
+    take_season_keys(edit play, save)
+    match play {
+      :morning(morning) => show_morning(morning)
+      :plowing(season, plowing) => {
+        season_top_line(season, plowing.day)
+        show_plowing(plowing)
+      }
+      :evening(evening) => show_evening(evening)
+      :harvest(season) => show_harvest(season)
+    }
+  })
+}
+
+fn take_free_play_keys(edit play: FreePlay) {
+  match edit play {
+    :plowing(seed, plowing) => {
+      drive(edit plowing)
+      if plowing.day.is_over() { play = :evening(seed, plowing.day) }
+    }
+    :evening(seed, _) => {
+      quit_on_q()
+      if ui.is_pressed(:char('r')) {
+        play = FreePlay.new(seed)
+      } else if ui.is_pressed(:char('n')) {
+        play = FreePlay.on_field_after(seed)
+      }
+    }
+  }
+}
+
+fn take_season_keys(edit play: SeasonPlay, save: fn(Season) -> Bool) {
+  match edit play {
+    :morning(morning) => {
+      quit_on_q()
+      for (key, pair) in [('2', 1), ('3', 2), ('4', 3)] {
+        if ui.is_pressed(:char(key)) { morning.swap_with_lead(pair) }
+      }
+
+      if ui.is_pressed(:enter) { play = morning.go_to_gate() }
+    }
+    :plowing(season, plowing) => {
+      drive(edit plowing)
+      if plowing.day.is_over() { play = :evening(Evening.begin(season, plowing.day, save)) }
+    }
+    :evening(evening) => {
+      quit_on_q()
+      if ui.is_pressed(:char('r')) {
+        play = evening.replay()
+      } else if ui.is_pressed(:char('n')) {
+        play = evening.go_on()
+      }
+    }
+    :harvest(_) => quit_on_q()
+  }
+}
+
+fn quit_on_q() {
+  if ui.is_pressed(:char('q')) { ui.quit() }
+}
+
+fn drive(edit plowing: Plowing) {
+  if ui.is_pressed(:char('q')) {
+    if plowing.day.is_under_way() { plowing.pause = :asking_to_quit } else { ui.quit() }
+  }
+
+  if ui.is_pressed(:char('p')) {
+    plowing.pause = if plowing.pause is none { :plain } else { none }
+  }
+
+  if plowing.pause == :asking_to_quit {
+    if ui.is_pressed(:char('y')) { ui.quit() }
+  } else if ui.is_pressed(:char('u')) {
+    plowing.day.unyoke()
+  }
+
+  if plowing.pause is none {
+    for (key, letter, call) in call_keys {
+      if ui.is_pressed(key) or ui.is_pressed(:char(letter)) { plowing.day.call(call) }
+    }
+
+    if ui.is_pressed(:char('t')) { plowing.day.call(:trot) }
+    if ui.every("beat", day.beat) { plowing.day.tick() }
+  }
+}
+
+// Centers a screen. In a terminal that's too small it isn't run, so the day waits.
+fn in_window(screen: fn()) {
+  ui.with_size((columns, rows) => {
+    if columns < width or rows < least_height {
+      quit_on_q()
       return ui.text("The field needs {width} columns and {least_height} rows. Press q to quit.")
     }
 
-    height = min(rows, field.rows + margin)
     ui.row(() => {
       ui.spacer()
-      ui.column(width: :fixed(width), height: :fixed(height), () => {
-        if app.season is some(year) and year.is_finished() {
-          harvest_home(year)
-        } else if app.is_morning {
-          morning(edit app)
-        } else if app.day.is_over() {
-          evening(edit app)
-        } else {
-          plowing(edit app, save)
-        }
-      })
-
+      ui.column(width: :fixed(width), height: :fixed(min(rows, field.rows + margin)), screen)
       ui.spacer()
     })
   })
 }
 
-fn morning(edit app: App) {
-  for (key, pair) in [('2', 1), ('3', 2), ('4', 3)] {
-    if ui.is_pressed(:char(key)) { app.swap_with_lead(pair) }
-  }
-
-  if ui.is_pressed(:enter) { app.is_morning = false }
-
-  top_line(app)
-  field_map.show_morning(app.day)
+fn show_morning(morning: Morning) {
+  season_top_line(morning.season, morning.day)
+  field_map.show_morning(morning.day)
   show_keys("Enter to the gate   2/3/4 swap that pair with the lead   q quit")
 }
 
-fn plowing(edit app: App, save: fn(Season) -> Bool) {
-  if ui.is_pressed(:char('p')) {
-    app.pause = if app.pause is none { :plain } else { none }
-  }
-
-  if app.pause == :asking_to_quit {
-    if ui.is_pressed(:char('y')) { ui.quit() }
-  } else if ui.is_pressed(:char('u')) {
-    app.day.unyoke()
-  }
-
-  if app.pause is none {
-    for (key, letter, call) in call_keys {
-      if ui.is_pressed(key) or ui.is_pressed(:char(letter)) { app.day.call(call) }
-    }
-
-    if ui.is_pressed(:char('t')) { app.day.call(:trot) }
-    if ui.every("beat", day.beat) { app.day.tick() }
-  }
-
-  // The day has just ended, since the next pass will be the evening's.
-  if app.day.is_over() and app.season_tonight() is some(tonight) {
-    app.has_save_failed = not save(tonight)
-  }
-
-  top_line(app)
+fn show_plowing(plowing: Plowing) {
   ui.row(height: :fill, () => {
-    ui.canvas(width: :fixed(field.columns), (edit frame) => draw_field(edit frame, app.day))
-    ui.column(width: :fill, () => pair_cards.show(app.day.team))
+    ui.canvas(width: :fixed(field.columns), (edit frame) => draw_field(edit frame, plowing.day))
+    ui.column(width: :fill, () => pair_cards.show(plowing.day.team))
   })
 
   // The question takes the place of the keys, which do nothing until it's answered.
-  if app.pause == :asking_to_quit {
+  if plowing.pause == :asking_to_quit {
     ui.label("Quit and lose today's plowing? y quit, p go on", style: Style { bold: true })
     return show_keys("")
   }
 
-  ui.label(if app.pause is none { news(app.day) } else { "Paused. Press p to go on." })
+  ui.label(if plowing.pause is none { news(plowing.day) } else { "Paused. Press p to go on." })
   show_keys("←/a left   →/d right   ↑/w on   ↓/s whoa   t trot   p pause   u unyoke   q quit")
 }
 
-fn evening(edit app: App) {
-  if ui.is_pressed(:char('r')) { return app.replay() }
-  if ui.is_pressed(:char('n')) { return app.go_on() }
-
-  top_line(app)
-  field_map.show_sunset(app.day)
-  tonight = app.season_tonight() else return show_keys("n next field   r this field again   q quit")
+fn show_evening(evening: Evening) {
+  season_top_line(evening.season, evening.day)
+  field_map.show_sunset(evening.day)
+  tonight = evening.tonight
   ui.row(() => {
     show_keys("n {if tonight.is_finished() { "harvest" } else { "next day" }}   r replay   q quit")
     ui.spacer()
-    if app.has_save_failed { ui.label(" The day wasn't saved. ", style: figures.alert) }
+    if not evening.is_saved { ui.label(" The day wasn't saved. ", style: figures.alert) }
     ui.spacer()
     ui.label("Season total {tonight.total()}", style: Style { bold: true })
   })
 }
 
-fn harvest_home(year: Season) {
-  harvest.show(year)
+fn show_harvest(season: Season) {
+  harvest.show(season)
   ui.label("")
   show_keys("q quit")
 }
 
 fn show_keys(keys: Str) { ui.label(keys, style: Style { dim: true }) }
 
-fn top_line(app: App) {
-  land = app.day.field
+fn free_play_top_line(seed: Seed, today: Day) { top_line(["Field {seed}"], today) }
+
+fn season_top_line(season: Season, today: Day) {
+  index = season.days.size
+  top_line(["Field {season.field_on(index)}", "Day {index + 1} of {length}"], today)
+}
+
+// The sky takes whatever room the headings leave above the field.
+fn top_line(headings: [Text], today: Day) {
+  land = today.field
   ui.row(() => {
-    ui.label("Field {app.seed}", style: Style { bold: true }, width: :fixed(12))
-    if app.season is some(so_far) {
-      ui.label(
-        "Day {so_far.days.size + 1} of {season.length}",
-        style: Style { bold: true },
-        width: :fixed(12),
-      )
+    for heading in headings {
+      ui.label(heading, style: Style { bold: true }, width: :fixed(heading_width))
     }
 
-    sky(app.day, if app.season is none { field.columns - 11 } else { field.columns - 23 })
+    sky(today, field.columns + 1 - heading_width * headings.size)
     ui.label("Score {land.score} ({land.percent_plowed()}%)", style: Style { bold: true })
   })
 }

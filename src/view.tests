@@ -4,21 +4,50 @@ import ./geometry { Cell, Compass, Side, about_turn }
 import ./roster { Roster }
 import ./team { Pair }
 
-data Screen { app: App, session: ui.Session, saves: List<Season> = [], can_save: Bool = true }
+type Game = free_play(FreePlay) | season(SeasonPlay)
+
+fn gate_of(seed: Seed) -> Game { :free_play(FreePlay.new(seed)) }
+
+fn morning_of(season: Season) -> Game { :season(SeasonPlay.open(season)) }
+
+data Screen { game: Game, session: ui.Session, saves: List<Season> = [], can_save: Bool = true }
 
 fn Screen.new(size: (Int, Int) = (80, 24)) -> Screen {
-  var screen = Screen { app: App.new(7), session: ui.Session.new(size) }
+  var screen = Screen { game: gate_of(7), session: ui.Session.new(size) }
   _ = screen.text()
   screen
 }
 
 fn Screen.frame(edit self) -> Frame {
   @session.render((edit provider) => with ui.View = edit provider {
-    show(edit @app, year => {
-      if @can_save { @saves.push(year) }
-      @can_save
-    })
+    match edit @game {
+      :free_play(play) => show_free_play(edit play)
+      :season(play) => show_season(edit play, season => {
+        if @can_save { @saves.push(season) }
+        @can_save
+      })
+    }
   })
+}
+
+// The day that's on the screen.
+fn Screen.day(self) -> read Day {
+  match @game {
+    :free_play(:plowing(_, plowing)) | :season(:plowing(_, plowing)) => plowing.day
+    :free_play(:evening(_, today)) => today
+    :season(:morning(morning)) => morning.day
+    :season(:evening(evening)) => evening.day
+    :season(:harvest(_)) => panic("the harvest has no day")
+  }
+}
+
+// Lets a beat pass without drawing.
+fn Screen.tick(edit self) {
+  match edit @game {
+    :free_play(:plowing(_, plowing)) => plowing.day.tick()
+    :season(:plowing(_, plowing)) => plowing.day.tick()
+    else => {}
+  }
 }
 
 fn Screen.text(edit self) -> Text { @frame().text() }
@@ -46,7 +75,7 @@ test "arrows and letters make the same calls" {
   (keys, aim) = each(("a", -3), ("\x1b[D", -3), ("dd", about_turn), ("\x1b[C", 3), ("\x1b[A", 0))
   var screen = Screen()
   screen.press(keys)
-  expect screen.app.day.team.aim == aim and screen.app.day.gait is :walking
+  expect screen.day().team.aim == aim and screen.day().gait is :walking
   screen.press(each("s", "\x1b[B"))
   expect screen.text().contains("The team stands")
 }
@@ -62,20 +91,20 @@ test "the view follows the team south" {
   var screen = Screen()
   screen.press("d")
   screen.wait(200)
-  expect screen.app.day.team.pairs[0].pose.at.cell().row > 24
+  expect screen.day().team.pairs[0].pose.at.cell().row > 24
   expect screen.text().count("▼─▼") == 4
 }
 
 test "a pause stops the sun and takes no calls" {
   var screen = Screen()
   screen.press("wp")
-  before = screen.app.day
+  before = copy screen.day()
   screen.press("d")
   screen.wait(5)
-  expect screen.app.day == before and screen.text().contains("Paused")
+  expect screen.day() == before and screen.text().contains("Paused")
   screen.press("p")
   screen.wait(5)
-  expect screen.app.day.beats_left == before.beats_left - 5
+  expect screen.day().beats_left == before.beats_left - 5
 }
 
 test "the day waits while the terminal is too small, and q still quits" {
@@ -84,7 +113,7 @@ test "the day waits while the terminal is too small, and q still quits" {
   screen.session.resize(each((79, 24), (80, 23)))
   _ = screen.text()  // The real loop draws at a resize, before any more time passes.
   screen.wait(5)
-  expect screen.text().contains("80 columns") and screen.app.day.beats_left == beats_in_day
+  expect screen.text().contains("80 columns") and screen.day().beats_left == beats_in_day
   screen.press("q")
   expect screen.session.has_quit()
 }
@@ -95,7 +124,7 @@ test "a screen of any size can be drawn" (columns: u8, rows: u8) {
 
 // Plays without drawing until the lead pair is in this column.
 fn Screen.walk_to(edit self, column: Int) {
-  while @app.day.team.pairs[0].pose.at.cell().column != column { @app.day.tick() }
+  while @day().team.pairs[0].pose.at.cell().column != column { @tick() }
 }
 
 // Turns twice at each end, in columns 45 and 12.
@@ -130,17 +159,17 @@ test "on straightens the heads, and the team walks past the place" {
   screen.press("w")
   expect screen.text().count("■►") == 8 and screen.text().contains("if you say so")
   screen.walk_to(50)
-  expect screen.app.day.team.unasked_turns == 0
+  expect screen.day().team.unasked_turns == 0
 }
 
 // Makes some calls, and then plays without drawing until the team has walked this many steps.
 fn Screen.drive(edit self, keys: Str, steps: Int) {
   @press(keys)
   for _ in 0..steps {
-    from = @app.day.team.pairs[0].pose.at
-    while @app.day.team.pairs[0].pose.at == from {
-      expect @app.day.gait is :walking and not @app.day.is_over()
-      @app.day.tick()
+    from = @day().team.pairs[0].pose.at
+    while @day().team.pairs[0].pose.at == from {
+      expect @day().gait is :walking and not @day().is_over()
+      @tick()
     }
   }
 }
@@ -164,7 +193,7 @@ fn about_to_turn(pair: Int, facing: Compass, side: Side, pace_key: Str = "") -> 
 }
 
 fn Screen.is_warning(self, pair: Int, facing: Compass) -> Bool {
-  oxen = @app.day.team.pairs[pair]
+  oxen = @day().team.pairs[pair]
   oxen.mind.head() is not none and geometry.compass(oxen.pose.heading) == facing
 }
 
@@ -206,7 +235,7 @@ test "every pair's heads light up and swing to the side of its turn, whichever w
   (pair, facing, side) = (each(0..4), each(Compass.all), each(Side.all))
   var screen = about_to_turn(pair, facing, side)
   for steps_left in reverse 0..=9 {
-    (lit, pairs) = (screen.lit_cells(), screen.app.day.team.pairs)
+    (lit, pairs) = (screen.lit_cells(), screen.day().team.pairs)
     (left, right) = pairs[pair].oxen()
     for ox in [left, right] { expect lit.get(ox.cell()) == swung_head(facing, side) }
     expect lit.size == 2 * pairs.count(other => other.mind.head() is not none)
@@ -219,7 +248,7 @@ test "every pair's heads light up and swing to the side of its turn, whichever w
     }
 
     screen.drive("", 1)
-    bend = screen.app.day.team.pairs[pair].pose.heading - pairs[pair].pose.heading
+    bend = screen.day().team.pairs[pair].pose.heading - pairs[pair].pose.heading
     expect geometry.side_of(bend) == if steps_left == 0 { some(side) } else { none }
   }
 }
@@ -240,7 +269,7 @@ test "nobody is told to overrule a pair that rightly expects the team's turn" {
   var screen = about_to_turn(0, :east, each(Side.all))
   for _ in 0..20 {
     screen.drive("", 1)
-    expect screen.app.day.team.pairs.all(pair => pair.tug is none)
+    expect screen.day().team.pairs.all(pair => pair.tug is none)
     expect not screen.text().contains("keep them in line")
   }
 }
@@ -279,7 +308,7 @@ test "on is advised for the pairs behind just when one would otherwise tug" (
   side: Side,
   orders: List<Order>,
 ) {
-  var today = about_to_turn(0, facing, side).app.day
+  var today = copy about_to_turn(0, facing, side).day()
   for order in orders.first_items(12) {
     for _ in 0..order.after {
       today.tick()
@@ -300,7 +329,7 @@ test "the clock beats twenty times a second, however many keys are pressed" {
     _ = screen.text()
   }
 
-  expect screen.app.day.beats_left == beats_in_day - 20
+  expect screen.day().beats_left == beats_in_day - 20
 }
 
 test "at sunset the map appears, with the score and the habits of the pairs that learned" {
@@ -308,11 +337,11 @@ test "at sunset the map appears, with the score and the habits of the pairs that
   screen.teach()
   screen.walk_to(20)
   screen.press("s")
-  while screen.app.day.beats_left > 1 { screen.app.day.tick() }
+  while screen.day().beats_left > 1 { screen.tick() }
   expect not screen.text().contains("missed")
 
   screen.wait(1)
-  (text, land) = (screen.text(), screen.app.day.field)
+  (text, land) = (screen.text(), screen.day().field)
   expect text.contains("{land.score} plowed") and text.contains("{land.missed()} missed")
   expect text.contains("A ► about right ×2") and text.contains("B ◄ about left ×2")
   expect text.count("no habits") == 3
@@ -322,13 +351,13 @@ test "a day of plowing round and round ends with every habit listed" {
   var screen = Screen()
   screen.drive("w", 10)
   for corner in 0..24 {
-    is_expected = screen.app.day.team.pairs[0].mind.head() is not none
+    is_expected = screen.day().team.pairs[0].mind.head() is not none
     screen.drive(if is_expected { "" } else { "d" }, if corner % 2 == 0 { 12 } else { 21 })
   }
 
   screen.drive("", 8)
   screen.press("u")
-  expect screen.app.day.team.pairs.map(pair => pair.mind.memory.habits().size) == [4, 2, 4, 4]
+  expect screen.day().team.pairs.map(pair => pair.mind.memory.habits().size) == [4, 2, 4, 4]
 
   // The legend has one more of these.
   expect screen.text().count("×") == 14 + 1
@@ -337,18 +366,18 @@ test "a day of plowing round and round ends with every habit listed" {
 test "u ends the day early, even in a pause, and then r or n begins a fresh one" {
   (start, key, seed) = each((7, "r", 7), (7, "n", 8), (9999, "n", 1))
   var screen = Screen()
-  screen.app = App.new(start)
+  screen.game = gate_of(start)
   screen.press(each("wu", "wpu"))
   expect screen.text().contains("missed")
   screen.press(key)
-  expect screen.app == App.new(seed) and screen.text().contains("to begin")
+  expect screen.game == gate_of(seed) and screen.text().contains("to begin")
 }
 
 test "cards and lists are numbered from the front, and a pair keeps its names and its color" {
   var screen = Screen(), roster = Roster.untrained()
-  coats = screen.app.day.team.pairs.map(pair => figures.coat(pair))
+  coats = screen.day().team.pairs.map(pair => figures.coat(pair))
   roster.swap_with_lead(3)
-  screen.app.day = Day.new(7, roster)
+  screen.game = :free_play(:plowing(7, Plowing { day: Day.new(7, roster) }))
   screen.press(each("", "u"))
   titles = screen.frame().runs().flat_map(runs => runs.filter(run => run.text.contains("&")))
   expect titles.map(run => Text(run.text.trim()))
@@ -356,9 +385,9 @@ test "cards and lists are numbered from the front, and a pair keeps its names an
   expect titles.map(run => run.style.color) == [3, 1, 2, 0].map(pair => coats[pair])
 }
 
-fn Screen.open(so_far: Season) -> Screen {
+fn Screen.open(season: Season) -> Screen {
   var screen = Screen()
-  screen.app = App.open(so_far)
+  screen.game = morning_of(season)
   _ = screen.text()
   screen
 }
@@ -384,11 +413,11 @@ test "a season opens on a map, where the sun waits and calls do nothing until En
 
   screen.press("wadst\x1b[A\x1b[Dpunr15")
   screen.wait(20)
-  expect screen.app == App.open(Season.new(7))
+  expect screen.game == morning_of(Season.new(7))
 
   screen.press("\r")
   screen.wait(20)
-  expect screen.app.day == Day.new(7)
+  expect screen.day() == Day.new(7)
   expect screen.text().contains("Day 1 of 5") and screen.text().contains("to begin")
 }
 
@@ -444,11 +473,11 @@ fn Screen.line_columns(edit self) -> Set<Int> {
 // wasn't and the one where it is.
 fn Screen.walk_until(edit self, pair: Int, is_so: fn(Pair) -> Bool) -> (Int, Int) {
   loop {
-    was = @app.day.team.pairs[pair].pose.at.cell().column
-    @app.day.tick()
-    expect not @app.day.is_over()
-    if is_so(@app.day.team.pairs[pair]) {
-      return (was, @app.day.team.pairs[pair].pose.at.cell().column)
+    was = @day().team.pairs[pair].pose.at.cell().column
+    @tick()
+    expect not @day().is_over()
+    if is_so(@day().team.pairs[pair]) {
+      return (was, @day().team.pairs[pair].pose.at.cell().column)
     }
   }
 }
@@ -488,8 +517,8 @@ test "a pair that's moved to the back keeps its habit, and can only tug" {
   expect screen.walk_until(3, pair => pair.tug?.side == :right).0 == 40
   screen.press("2")
   screen.wait(50)
-  expect screen.app.day.gait is :balked and screen.order() == order
-  expect screen.app.day.team.pairs[0].pose.at.cell() == Cell { column: 54, row: 2 }
+  expect screen.day().gait is :balked and screen.order() == order
+  expect screen.day().team.pairs[0].pose.at.cell() == Cell { column: 54, row: 2 }
 
   screen.press("un")
   expect screen.shows(["Day 3 of 5"]) and screen.order() == order
@@ -503,33 +532,32 @@ test "a turn that's cut short by unyoking teaches nothing" {
   expect screen.text().count("no habits") == 4 and screen.line_columns().is_empty()
 
   screen.press("\rw")
-  while screen.app.day.gait is not :balked {
-    screen.app.day.tick()
-    expect screen.app.day.team.pairs.all(
-      pair => pair.mind.head() is none and pair.pose.heading == 0
-    )
+  while screen.day().gait is not :balked {
+    screen.tick()
+    expect screen.day().team.pairs.all(pair => pair.mind.head() is none and pair.pose.heading == 0)
   }
 }
 
 test "a replay replaces the earlier try, even if it's worse" {
   var screen = after_lesson()
   screen.press("r")
-  expect screen.app == App.open(Season.new(7))
+  expect screen.game == morning_of(Season.new(7))
   screen.press(each("\ru", "\rpu"))
   expect screen.shows(["Day 1 of 5", "Season total 0"])
   screen.press("n")
   expect screen.shows(["Day 2 of 5"]) and screen.text().count("no habits") == 4
-  expect screen.app.pause is none
+  screen.press("\r")
+  expect screen.shows(["to begin"])
 }
 
 test "a replay has that morning's memories and the order that was chosen" {
   var screen = after_lesson()
   screen.press("n3")
-  morning = screen.app
+  morning = screen.game
   screen.begin_lesson()
   screen.unyoke_at(25)
   screen.press("r")
-  expect screen.app == morning
+  expect screen.game == morning
 
   screen.press("3")
   screen.expect_second_day()
@@ -581,14 +609,14 @@ test "a day is saved once, as soon as it ends, and opens as the morning that n g
   var screen = Screen.open(Season.new(7))
   screen.press("4")
   screen.begin_lesson()
-  while screen.app.day.beats_left > 1 { screen.app.day.tick() }
+  while screen.day().beats_left > 1 { screen.tick() }
   expect screen.shows(["Day 1 of 5"]) and screen.saves.is_empty()
 
   if each(true, false) { screen.wait(1) } else { screen.press(each("u", "pu")) }
   expect screen.saves.size == 1 and not screen.text().contains("saved")
   screen.wait(5)
   screen.press("uwn")
-  expect screen.saves.size == 1 and screen.app == App.open(screen.saves[0])
+  expect screen.saves.size == 1 and screen.game == morning_of(screen.saves[0])
 }
 
 test "a day that wasn't saved says so, and is saved with the next" {
@@ -607,7 +635,7 @@ test "a day that wasn't saved says so, and is saved with the next" {
 test "without a season nothing is saved, and a season's keys do nothing" {
   var screen = Screen()
   screen.press("2\r3wu4\rn")
-  expect screen.saves.is_empty() and screen.app == App.new(8)
+  expect screen.saves.is_empty() and screen.game == gate_of(8)
   expect not screen.text().contains("Day")
 }
 
@@ -622,19 +650,19 @@ fn Screen.call_at(edit self, calls: [(Int, Str)]) {
 // The daylight that goes while the lead pair gets from one column to another.
 fn Screen.time_between(edit self, from: Int, to: Int) -> Duration {
   @walk_to(from)
-  start = @app.day.beats_left
+  start = @day().beats_left
   @walk_to(to)
-  day.beat * (start - @app.day.beats_left)
+  day.beat * (start - @day().beats_left)
 }
 
 fn Screen.time_to_balk(edit self) -> Duration {
-  start = @app.day.beats_left
-  while @app.day.gait is not :balked {
-    expect @app.day.gait is :walking and not @app.day.is_over()
+  start = @day().beats_left
+  while @day().gait is not :balked {
+    expect @day().gait is :walking and not @day().is_over()
     @wait(1)
   }
 
-  day.beat * (start - @app.day.beats_left)
+  day.beat * (start - @day().beats_left)
 }
 
 // The ticket's times may be out by a step at a walk.
@@ -645,17 +673,17 @@ fn Screen.says_trot(edit self) -> Bool { @text().lines()[22].trim() == "The team
 test "t trots the first furrow in half the time, under the same sun" {
   (key, time) = each(("t", 2.7s), ("w", 5.4s))
   var screen = Screen()
-  expect screen.app.day.team.pairs[0].pose.at.cell().column == 18
+  expect screen.day().team.pairs[0].pose.at.cell().column == 18
   expect screen.shows(["←/a left", "whoa   t trot   p pause", "q quit"])
 
   screen.press(key)
   expect screen.says_trot() == (key == "t")
   expect is_about(screen.time_to_balk(), time) and screen.shows(["Score 78 ", "balks"])
-  expect screen.app.day.team.pairs[0].pose.at.cell().column == 54
+  expect screen.day().team.pairs[0].pose.at.cell().column == 54
 
-  var beats = beats_in_day - screen.app.day.beats_left
-  while not screen.app.day.is_over() {
-    screen.app.day.tick()
+  var beats = beats_in_day - screen.day().beats_left
+  while not screen.day().is_over() {
+    screen.tick()
     beats += 1
   }
 
@@ -671,7 +699,7 @@ test "on, a pause and a second t don't end a trot" {
   screen.press("p")
   screen.call_at([(40, "t")])
   _ = screen.time_to_balk()
-  expect is_about(day.beat * (beats_in_day - screen.app.day.beats_left), 2.7s)
+  expect is_about(day.beat * (beats_in_day - screen.day().beats_left), 2.7s)
 }
 
 test "whoa ends a trot, and t starts a standing team unless it's pressed in a pause" {
@@ -716,7 +744,7 @@ test "a trot teaches what a walk does, and a replay begins at a walk" {
 
   screen.press("rt\r")
   screen.wait(20)
-  expect screen.app.day == Day.new(7)
+  expect screen.day() == Day.new(7)
   screen.press("w")
   expect is_about(screen.time_to_balk(), 5.4s)
 }
@@ -724,12 +752,12 @@ test "a trot teaches what a walk does, and a replay begins at a walk" {
 test "t does nothing on the sunset map, and the next day begins at a walk" {
   var screen = if each(true, false) { Screen.open(Season.new(7)) } else { Screen() }
   screen.press("\rtsu")
-  sunset = screen.app
+  sunset = screen.game
   screen.press("t")
-  expect screen.app == sunset
+  expect screen.game == sunset
 
   screen.press("n\rtun\rw")
-  expect screen.app.seed == 9 and is_about(screen.time_between(20, 30), 1.5s)
+  expect screen.shows(["Field 9 "]) and is_about(screen.time_between(20, 30), 1.5s)
 }
 
 test "a warning takes the line from the trot, and on gives it back" {
@@ -743,7 +771,7 @@ test "a warning takes the line from the trot, and on gives it back" {
 fn Screen.sidestep_on_third_side(edit self) {
   @press("\rw")
   @call_at([(47, "d")])
-  while @app.day.team.pairs[0].pose.at.cell().row != 15 { @app.day.tick() }
+  while @day().team.pairs[0].pose.at.cell().row != 15 { @tick() }
   @press("d")
   @walk_to(39)
   @drive("d", 3)
@@ -766,9 +794,9 @@ test "a sidestep on two days is no habit on the third" {
   expect screen.walk_until(0, pair => pair.pose.heading == 1).0 == 47
   _ = screen.walk_until(0, pair => pair.pose.heading == 3 and pair.pose.at.cell().row == 15)
   screen.drive("", 1)
-  expect screen.app.day.team.pairs[0].pose.heading == 4
+  expect screen.day().team.pairs[0].pose.heading == 4
   _ = screen.time_to_balk()
-  expect screen.app.day.team.pairs[0].pose.at.cell() == Cell { column: 16, row: 16 }
+  expect screen.day().team.pairs[0].pose.at.cell() == Cell { column: 16, row: 16 }
   screen.press("u")
   expect screen.shows(["Score 185 ", "2 turns unasked"])
 }
@@ -794,7 +822,7 @@ test "a turn back six steps after the first call makes a sidestep, and one after
 test "the pairs' names are on black on every screen, whatever the terminal's background is" {
   var screen = after_lesson()
   screen.press(each("", "n", "n\r"))
-  if screen.app.day.gait is :at_gate and each(false, true) {
+  if screen.day().gait is :at_gate and each(false, true) {
     screen.press("\rw")
     _ = screen.walk_until(0, pair => pair.mind.head() is not none)
   }
@@ -836,7 +864,7 @@ test "whatever is pressed, no text is lost in its background" (presses: List<(u8
     screen.session.send_event(events[choice % events.size])
     screen.expect_legible()
     if screen.session.has_quit() { return }
-    for _ in 0..beats { screen.app.day.tick() }
+    for _ in 0..beats { screen.tick() }
   }
 }
 
@@ -878,7 +906,7 @@ test "habits in three nearby columns have three lines, whichever pair leads" {
     (8, "aa"),
     (44, "dd"),
   ])
-  while screen.app.day.gait is not :balked { screen.app.day.tick() }
+  while screen.day().gait is not :balked { screen.tick() }
   screen.press("u")
   expect screen.shows(["Score 357 "])
 
@@ -901,14 +929,14 @@ test "q in mid-furrow asks first, and p goes on at the same pace" {
   var screen = Screen()
   screen.press("t")
   screen.call_at([(30, each("qq", "pq"))])
-  asked = screen.app
+  asked = screen.game
   screen.press("au\rwtnr2\x1b[D")
   screen.wait(20)
-  expect screen.shows([question]) and screen.app == asked and not screen.session.has_quit()
+  expect screen.shows([question]) and screen.game == asked and not screen.session.has_quit()
 
   screen.press("p")
   expect screen.says_trot() and is_about(screen.time_to_balk(), 1.8s)
-  expect screen.app.day.team.pairs[0].pose.at.cell().column == 54 and screen.shows(["Score 78 "])
+  expect screen.day().team.pairs[0].pose.at.cell().column == 54 and screen.shows(["Score 78 "])
 
   screen.press("ypyp")
   expect not screen.session.has_quit() and screen.shows(["balks"])
@@ -941,7 +969,7 @@ test "whatever is pressed, a day's plowing is given up only by a y that answers 
   for (choice, waits) in presses {
     keys = "qqyppwasdtunr\r"
     key = keys[choice % keys.size..][..1]
-    (was_asked, before) = (screen.shows([question]), screen.app.day)
+    (was_asked, before) = (screen.shows([question]), copy screen.day())
     screen.press(key)
     if screen.session.has_quit() {
       expect if was_asked {
@@ -954,7 +982,7 @@ test "whatever is pressed, a day's plowing is given up only by a y that answers 
     }
 
     if waits { screen.wait(1) }
-    if was_asked and key != "p" { expect screen.app.day == before and screen.shows([question]) }
+    if was_asked and key != "p" { expect screen.day() == before and screen.shows([question]) }
   }
 }
 
@@ -985,12 +1013,12 @@ test "a pause at the gate takes no calls, and doesn't outlast its day" {
 
   screen.press("p")
   screen.wait(20)
-  expect screen.shows([`Call "on" to begin.`]) and screen.app.day == Day.new(7)
+  expect screen.shows([`Call "on" to begin.`]) and screen.day() == Day.new(7)
 
   screen.press("pu")
   expect screen.shows(["Score 0 ", " 0 plowed"])
   screen.press("pr")
-  expect screen.shows([`Call "on" to begin.`]) and screen.app == App.new(7)
+  expect screen.shows([`Call "on" to begin.`]) and screen.game == gate_of(7)
 }
 
 test "no pair remembers any of three quick quarter turns" {
@@ -1001,7 +1029,7 @@ test "no pair remembers any of three quick quarter turns" {
     screen.drive("d", 4)
     screen.drive("a", 4)
     screen.press("d")
-    while screen.app.day.team.pairs[0].pose.at.cell().row != 14 { screen.app.day.tick() }
+    while screen.day().team.pairs[0].pose.at.cell().row != 14 { screen.tick() }
     screen.press("u")
     expect screen.shows(["Score 108 "])
     screen.press("n")
