@@ -1,12 +1,13 @@
-// What the screen shows, and what each key does.
+// What each screen shows. A view lets keys.stet act on the latest key, and then draws the result.
 import extra/term_ui as ui
-import extra/tui { Frame, Key, Style }
+import extra/tui { Frame, Style }
 import ./app { Evening, FreePlay, Morning, Plowing, SeasonPlay }
-import ./day { Call, Day, beats_in_day }
+import ./day { Day, beats_in_day }
 import ./field
 import ./field_map
 import ./figures
 import ./harvest
+import ./keys
 import ./layout { Seed }
 import ./pair_cards
 import ./scenery
@@ -21,17 +22,9 @@ const margin = 3
 
 const heading_width = 12
 
-const call_keys: [(Key, Char, Call); 4] = [
-  (:left, 'a', :turn(:left)),
-  (:right, 'd', :turn(:right)),
-  (:up, 'w', :on),
-  (:down, 's', :whoa),
-]
-
-// A view runs again after every key or timer, so the state changes only inside a handler.
 pub fn show_free_play(edit play: FreePlay) {
   in_window(() => {
-    take_free_play_keys(edit play)
+    keys.in_free_play(edit play)
     match play {
       :plowing(seed, plowing) => {
         free_play_top_line(seed, plowing.day)
@@ -49,7 +42,7 @@ pub fn show_free_play(edit play: FreePlay) {
 // `save` is called once at each sunset, and returns whether it worked.
 pub fn show_season(edit play: SeasonPlay, save: fn(Season) -> Bool) {
   in_window(() => {
-    take_season_keys(edit play, save)
+    keys.in_season(edit play, save)
     match play {
       :morning(morning) => show_morning(morning)
       :plowing(season, plowing) => {
@@ -62,83 +55,11 @@ pub fn show_season(edit play: SeasonPlay, save: fn(Season) -> Bool) {
   })
 }
 
-fn take_free_play_keys(edit play: FreePlay) {
-  match edit play {
-    :plowing(seed, plowing) => {
-      drive(edit plowing)
-      if plowing.day.is_over() { play = :evening(seed, plowing.day) }
-    }
-    :evening(seed, _) => {
-      quit_on_q()
-      if ui.is_pressed(:char('r')) {
-        play = FreePlay.new(seed)
-      } else if ui.is_pressed(:char('n')) {
-        play = FreePlay.on_field_after(seed)
-      }
-    }
-  }
-}
-
-fn take_season_keys(edit play: SeasonPlay, save: fn(Season) -> Bool) {
-  match edit play {
-    :morning(morning) => {
-      quit_on_q()
-      for (key, pair) in [('2', 1), ('3', 2), ('4', 3)] {
-        if ui.is_pressed(:char(key)) { morning.swap_with_lead(pair) }
-      }
-
-      if ui.is_pressed(:enter) { play = morning.go_to_gate() }
-    }
-    :plowing(season, plowing) => {
-      drive(edit plowing)
-      if plowing.day.is_over() { play = :evening(Evening.begin(season, plowing.day, save)) }
-    }
-    :evening(evening) => {
-      quit_on_q()
-      if ui.is_pressed(:char('r')) {
-        play = evening.replay()
-      } else if ui.is_pressed(:char('n')) {
-        play = evening.go_on()
-      }
-    }
-    :harvest(_) => quit_on_q()
-  }
-}
-
-fn quit_on_q() {
-  if ui.is_pressed(:char('q')) { ui.quit() }
-}
-
-fn drive(edit plowing: Plowing) {
-  if ui.is_pressed(:char('q')) {
-    if plowing.day.is_under_way() { plowing.pause = :asking_to_quit } else { ui.quit() }
-  }
-
-  if ui.is_pressed(:char('p')) {
-    plowing.pause = if plowing.pause is none { :plain } else { none }
-  }
-
-  if plowing.pause == :asking_to_quit {
-    if ui.is_pressed(:char('y')) { ui.quit() }
-  } else if ui.is_pressed(:char('u')) {
-    plowing.day.unyoke()
-  }
-
-  if plowing.pause is none {
-    for (key, letter, call) in call_keys {
-      if ui.is_pressed(key) or ui.is_pressed(:char(letter)) { plowing.day.call(call) }
-    }
-
-    if ui.is_pressed(:char('t')) { plowing.day.call(:trot) }
-    if ui.every("beat", day.beat) { plowing.day.tick() }
-  }
-}
-
 // Centers a screen. In a terminal that's too small it isn't run, so the day waits.
 fn in_window(screen: fn()) {
   ui.with_size((columns, rows) => {
     if columns < width or rows < least_height {
-      quit_on_q()
+      keys.quit_on_q()
       return ui.text("The field needs {width} columns and {least_height} rows. Press q to quit.")
     }
 
@@ -191,7 +112,7 @@ fn show_harvest(season: Season) {
   show_keys("q quit")
 }
 
-fn show_keys(keys: Str) { ui.label(keys, style: Style { dim: true }) }
+fn show_keys(help: Str) { ui.label(help, style: Style { dim: true }) }
 
 fn free_play_top_line(seed: Seed, today: Day) { top_line(["Field {seed}"], today) }
 

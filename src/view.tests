@@ -1,5 +1,6 @@
 // A Session runs the view with no terminal.
 import colors
+import ./day { Call }
 import ./geometry { Cell, Compass, Side, about_turn }
 import ./roster { Roster }
 import ./team { Pair }
