@@ -128,13 +128,20 @@ fn Screen.walk_to(edit self, column: Int) {
   while @day().team.pairs[0].pose.at.cell().column != column { @tick() }
 }
 
+// Plays without drawing until the lead pair is in this row.
+fn Screen.walk_to_row(edit self, row: Int) {
+  while @day().team.pairs[0].pose.at.cell().row != row { @tick() }
+}
+
+// Plays without drawing until the next beat is the day's last.
+fn Screen.wait_for_dusk(edit self) {
+  while @day().beats_left > 1 { @tick() }
+}
+
 // Turns twice at each end, in columns 45 and 12.
 fn Screen.teach(edit self) {
   @press("w")
-  for (column, keys) in [(45, "dd"), (12, "aa"), (45, "dd"), (12, "aa")] {
-    @walk_to(column)
-    @press(keys)
-  }
+  @call_at([(45, "dd"), (12, "aa"), (45, "dd"), (12, "aa")])
 }
 
 test "the lead pair's heads swing on the field and on its card, and then it turns" {
@@ -338,7 +345,7 @@ test "at sunset the map appears, with the score and the habits of the pairs that
   screen.teach()
   screen.walk_to(20)
   screen.press("s")
-  while screen.day().beats_left > 1 { screen.tick() }
+  screen.wait_for_dusk()
   expect not screen.text().contains("missed")
 
   screen.wait(1)
@@ -432,19 +439,14 @@ test "2, 3 and 4 swap a pair with the lead on the morning map, and nowhere else"
   }
 }
 
-// Plays the ticket's lesson as far as the calls for its last about-turn.
+// The lesson teaches Quick & Nimble to turn about in column 40. This plays it from the morning map
+// as far as the calls for its last about-turn.
 fn Screen.begin_lesson(edit self) {
   @press("\rw")
-  for (column, keys) in [(40, "dd"), (20, "aa"), (40, "dd")] {
-    @walk_to(column)
-    @press(keys)
-  }
+  @call_at([(40, "dd"), (20, "aa"), (40, "dd")])
 }
 
-fn Screen.unyoke_at(edit self, column: Int) {
-  @walk_to(column)
-  @press("u")
-}
+fn Screen.unyoke_at(edit self, column: Int) { @call_at([(column, "u")]) }
 
 fn after_lesson() -> Screen {
   var screen = Screen.open(Season.new(7))
@@ -458,16 +460,25 @@ fn Screen.shows(edit self, texts: [Str]) -> Bool {
   texts.all(wanted => text.contains(wanted)) and not text.contains("…")
 }
 
-// The columns of the map that have a habit's line or its letter.
-fn Screen.line_columns(edit self) -> Set<Int> {
-  var columns = Set<Int>()
+// Each letter and each piece of a habit's line on the map, with its column.
+fn Screen.habit_marks(edit self) -> List<(Int, Char)> {
+  var marks = List<(Int, Char)>()
   for line in @text().lines()[1..21] {
     for column, mark in line.char_list().first_items(field.columns) {
-      if mark is '┊' | '┈' | 'A'..='Z' { columns.add(column) }
+      if mark is '┊' | '┈' | 'A'..='Z' { marks.push((column, mark)) }
     }
   }
 
-  columns
+  marks
+}
+
+fn Screen.line_columns(edit self) -> Set<Int> {
+  Set.of(@habit_marks().map(((column, _)) => column))
+}
+
+// The letters on the map, by column.
+fn Screen.letters(edit self) -> Map<Int, Char> {
+  Map.of_pairs(@habit_marks().filter(((_, mark)) => mark is 'A'..='Z'))
 }
 
 // Plays without drawing until something is true of a pair, and returns the column where it last
@@ -483,7 +494,7 @@ fn Screen.walk_until(edit self, pair: Int, is_so: fn(Pair) -> Bool) -> (Int, Int
   }
 }
 
-// The ticket's first case, from the second morning to its sunset.
+// The day after the lesson, from its morning to its sunset. The team turns in column 40 unasked.
 fn Screen.expect_second_day(edit self) {
   expect @shows(["Field 8 ", "Day 2 of 5", "Enter"]) and @line_columns() == Set.of([40])
   expect @side_panel().starts_with("1 Quick & Nimble\nA ► about right ×2\n2 Lark")
@@ -610,7 +621,7 @@ test "a day is saved once, as soon as it ends, and opens as the morning that n g
   var screen = Screen.open(Season.new(7))
   screen.press("4")
   screen.begin_lesson()
-  while screen.day().beats_left > 1 { screen.tick() }
+  screen.wait_for_dusk()
   expect screen.shows(["Day 1 of 5"]) and screen.saves.is_empty()
 
   if each(true, false) { screen.wait(1) } else { screen.press(each("u", "pu")) }
@@ -666,8 +677,8 @@ fn Screen.time_to_balk(edit self) -> Duration {
   day.beat * (start - @day().beats_left)
 }
 
-// The ticket's times may be out by a step at a walk.
-fn is_about(time: Duration, wanted: Duration) -> Bool { wanted - 150ms <= time <= wanted + 150ms }
+// Whether two times differ by no more than a step at a walk.
+fn is_nearly(time: Duration, wanted: Duration) -> Bool { wanted - 150ms <= time <= wanted + 150ms }
 
 fn Screen.says_trot(edit self) -> Bool { @text().lines()[22].trim() == "The team trots." }
 
@@ -679,7 +690,7 @@ test "t trots the first furrow in half the time, under the same sun" {
 
   screen.press(key)
   expect screen.says_trot() == (key == "t")
-  expect is_about(screen.time_to_balk(), time) and screen.shows(["Score 78 ", "balks"])
+  expect is_nearly(screen.time_to_balk(), time) and screen.shows(["Score 78 ", "balks"])
   expect screen.day().team.pairs[0].pose.at.cell().column == 54
 
   var beats = beats_in_day - screen.day().beats_left
@@ -700,7 +711,7 @@ test "on, a pause and a second t don't end a trot" {
   screen.press("p")
   screen.call_at([(40, "t")])
   _ = screen.time_to_balk()
-  expect is_about(day.beat * (beats_in_day - screen.day().beats_left), 2.7s)
+  expect is_nearly(day.beat * (beats_in_day - screen.day().beats_left), 2.7s)
 }
 
 test "whoa ends a trot, and t starts a standing team unless it's pressed in a pause" {
@@ -714,7 +725,7 @@ test "whoa ends a trot, and t starts a standing team unless it's pressed in a pa
   expect screen.shows(["The team stands"])
 
   screen.press(key)
-  expect is_about(screen.time_to_balk(), time)
+  expect is_nearly(screen.time_to_balk(), time)
 }
 
 test "a turn ends a trot, and t straight after it takes effect once the team is round" {
@@ -723,8 +734,8 @@ test "a turn ends a trot, and t straight after it takes effect once the team is 
   screen.press("t")
   screen.call_at([(40, keys)])
   screen.drive("", about_turn)
-  expect is_about(screen.time_between(40, 30), 2.35s)
-  expect is_about(screen.time_between(28, 18), time) and screen.says_trot() == (keys == "ddt")
+  expect is_nearly(screen.time_between(40, 30), 2.35s)
+  expect is_nearly(screen.time_between(28, 18), time) and screen.says_trot() == (keys == "ddt")
 }
 
 test "a team that balked at a trot comes back at a walk" {
@@ -732,7 +743,7 @@ test "a team that balked at a trot comes back at a walk" {
   screen.press("t")
   _ = screen.time_to_balk()
   screen.press("dd")
-  expect is_about(screen.time_between(30, 20), 1.5s)
+  expect is_nearly(screen.time_between(30, 20), 1.5s)
 }
 
 test "a trot teaches what a walk does, and a replay begins at a walk" {
@@ -747,7 +758,7 @@ test "a trot teaches what a walk does, and a replay begins at a walk" {
   screen.wait(20)
   expect screen.day() == Day.new(7)
   screen.press("w")
-  expect is_about(screen.time_to_balk(), 5.4s)
+  expect is_nearly(screen.time_to_balk(), 5.4s)
 }
 
 test "t does nothing on the sunset map, and the next day begins at a walk" {
@@ -758,7 +769,7 @@ test "t does nothing on the sunset map, and the next day begins at a walk" {
   expect screen.game == sunset
 
   screen.press("n\rtun\rw")
-  expect screen.shows(["Field 9 "]) and is_about(screen.time_between(20, 30), 1.5s)
+  expect screen.shows(["Field 9 "]) and is_nearly(screen.time_between(20, 30), 1.5s)
 }
 
 test "a warning takes the line from the trot, and on gives it back" {
@@ -772,7 +783,7 @@ test "a warning takes the line from the trot, and on gives it back" {
 fn Screen.sidestep_on_third_side(edit self) {
   @press("\rw")
   @call_at([(47, "d")])
-  while @day().team.pairs[0].pose.at.cell().row != 15 { @tick() }
+  @walk_to_row(15)
   @press("d")
   @walk_to(39)
   @drive("d", 3)
@@ -883,18 +894,6 @@ test "no text is lost in its background in a warning, after a failed save or at 
   expect screen.shows(["Harvest"])
 }
 
-// The letters on the map, with their columns.
-fn Screen.letters(edit self) -> Map<Int, Char> {
-  var letters = Map<Int, Char>()
-  for line in @text().lines()[1..21] {
-    for column, mark in line.char_list().first_items(field.columns) {
-      if mark is 'A'..='Z' { letters[column] = mark }
-    }
-  }
-
-  letters
-}
-
 test "habits in three nearby columns have three lines, whichever pair leads" {
   var screen = Screen.open(Season.new(7))
   screen.press("4\rw")
@@ -936,7 +935,7 @@ test "q in mid-furrow asks first, and p goes on at the same pace" {
   expect screen.shows([question]) and screen.game == asked and not screen.session.has_quit()
 
   screen.press("p")
-  expect screen.says_trot() and is_about(screen.time_to_balk(), 1.8s)
+  expect screen.says_trot() and is_nearly(screen.time_to_balk(), 1.8s)
   expect screen.day().team.pairs[0].pose.at.cell().column == 54 and screen.shows(["Score 78 "])
 
   screen.press("ypyp")
@@ -1030,7 +1029,7 @@ test "no pair remembers any of three quick quarter turns" {
     screen.drive("d", 4)
     screen.drive("a", 4)
     screen.press("d")
-    while screen.day().team.pairs[0].pose.at.cell().row != 14 { screen.tick() }
+    screen.walk_to_row(14)
     screen.press("u")
     expect screen.shows(["Score 108 "])
     screen.press("n")
