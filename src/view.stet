@@ -9,10 +9,10 @@ import ./figures
 import ./harvest
 import ./keys
 import ./layout { Seed }
+import ./news
 import ./pair_cards
 import ./scenery
 import ./season { Season, length }
-import ./team { Team }
 
 const width = 80
 const least_height = 24
@@ -89,7 +89,9 @@ fn show_plowing(plowing: Plowing) {
     return show_keys("")
   }
 
-  ui.label(if plowing.pause is none { news(plowing.day) } else { "Paused. Press p to go on." })
+  ui.label(
+    if plowing.pause is none { news.latest(plowing.day) } else { "Paused. Press p to go on." }
+  )
   show_keys("←/a left   →/d right   ↑/w on   ↓/s whoa   t trot   p pause   u unyoke   q quit")
 }
 
@@ -149,34 +151,4 @@ fn draw_field(edit frame: Frame, today: Day) {
   lead_row = today.team.pairs[0].pose.at.cell().row
   top = max(0, min(lead_row - frame.rows / 2, field.rows - frame.rows))
   for row, runs in whole.runs() { frame.put_row(0, row - top, runs) }
-}
-
-fn news(today: Day) -> Text {
-  match today.gait {
-    :at_gate => "Call \"on\" to begin. Left and right are the oxen's own, a quarter turn each."
-    :walking => mischief(today.team) else if today.is_trotting { "The team trots." } else { "" }
-    :snagged => "The plow snags on roots. Swing early and wide, since it cuts the corners."
-    :standing => "The team stands, but the sun doesn't."
-    :balked => "The lead pair balks, with no room ahead. Call left or right."
-  }
-}
-
-// What the oxen are up to of their own accord, with the most pressing first.
-fn mischief(oxen: Team) -> Text? {
-  if oxen.pairs[0].mind.head() is some(side) {
-    return "The lead pair looks {side.name}, and means to turn. Call \"on\" to keep straight."
-  }
-
-  if oxen.pairs.any(pair => pair.tug is not none) {
-    return "A pair behind pulls for its old turning place, and drags the plow off its line."
-  }
-
-  if oxen.is_turning_unasked { return "The oxen turn before you ask." }
-  for pair in 1..team.pair_count {
-    if oxen.will_tug(pair) {
-      return "Heads are swinging behind the lead. Call \"on\" to keep them in line."
-    }
-  }
-
-  none
 }

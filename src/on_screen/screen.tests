@@ -64,6 +64,9 @@ pub fn Screen.press(edit self, keys: Str) {
   _ = @text()
 }
 
+// A few beats, for a test to draw.
+pub type Wait = Int where 0 <= it <= 40
+
 pub fn Screen.wait(edit self, beats: Int) {
   for _ in 0..beats {
     @session.advance(day.beat)
