@@ -1,5 +1,57 @@
+import ./helpers { meadow }
+
+// A day whose team has just had its first call, at the gate.
+fn set_off(take land: Field, call: Call = :on) -> Day {
+  var today = Day { field: land, team: Team.new(gate) }
+  today.call(call)
+  today
+}
+
+// A team that has just taken its first step from the gate, at a trot.
+fn trot_into(take land: Field) -> Day {
+  var today = set_off(land, :trot)
+  today.tick()
+  today
+}
+
+// This is in the plow's way, but not the oxen's.
+const tree = Cell { column: 10, row: 2 }
+
+fn meadow_with_tree() -> Field {
+  Field(cell => if cell == tree { :tree } else { :sod })
+}
+
 fn Day.wait(edit self, beats: Int) {
   for _ in 0..beats { @tick() }
+}
+
+fn Day.wait_for_swing(edit self) {
+  while @team.pairs[0].mind.head() is none { @tick() }
+}
+
+// The beats that each of some steps takes, starting with the one that's under way.
+fn Day.time_steps(edit self, steps: Int) -> List<Int> {
+  var times = List<Int>()
+  for _ in 0..steps {
+    (start, lead) = (@beats_left, @team.pairs[0].pose)
+    while @team.pairs[0].pose == lead { @tick() }
+    times.push(start - @beats_left)
+  }
+
+  times
+}
+
+fn Day.turn_at_end_of(edit self, furrow: Int) {
+  (column, side) = if furrow % 2 == 0 { (45, Side.right) } else { (10, Side.left) }
+  while @team.pairs[0].pose.at.cell().column != column { @tick() }
+  for _ in 0..2 { @call(:turn(side)) }
+}
+
+// Plows to and fro in a meadow. Four furrows give the lead pair a habit in column 45.
+fn after_furrows(furrows: Int) -> Day {
+  var today = set_off(meadow())
+  for furrow in 0..furrows { today.turn_at_end_of(furrow) }
+  today
 }
 
 test "the sun and the team wait for the first call" {
@@ -35,7 +87,7 @@ test "whoa stops the team but not the sun, and any other call starts it again" {
 
 test "whoa in the middle of a turn only puts it off" {
   (side, rows_south) = each((Side.left, -1), (Side.right, 1))
-  var today = Day { field: Field(_ => :sod), team: Team.new(Point { x: 104, y: 640 }) }
+  var today = Day { field: meadow(), team: Team.new(Point { x: 104, y: 640 }) }
   today.call(:turn(side))
   today.wait(each(0..9))
   today.call(:whoa)
@@ -73,10 +125,7 @@ test "a team that's left alone balks at the hedge until sunset" {
 }
 
 test "a plow that's dragged through a tree snags, and leaves the tree standing" {
-  tree = Cell { column: 10, row: 2 }
-  land = Field(cell => if cell == tree { :tree } else { :sod })
-  var today = Day { field: land, team: Team.new(gate) }
-  today.call(:on)
+  var today = set_off(meadow_with_tree())
   today.wait(4 * beats_per_step + 1)
   expect today.gait is :snagged
   today.wait(beats_per_snag - 1)
@@ -90,37 +139,8 @@ test "a furrow runs the way that the plow moved" {
   expect grain(Point { x: -8, y: -8 }) is :falling and grain(Point { x: 8, y: -8 }) is :rising
 }
 
-// The beats that it takes to walk the next twenty steps.
-fn Day.time_to_walk(edit self) -> Int {
-  start = @beats_left
-  for _ in 0..20 {
-    lead = @team.pairs[0].pose
-    while @team.pairs[0].pose == lead { @tick() }
-  }
-
-  start - @beats_left
-}
-
-fn Day.turn_at_end_of(edit self, furrow: Int) {
-  (column, side) = if furrow % 2 == 0 { (45, Side.right) } else { (10, Side.left) }
-  while @team.pairs[0].pose.at.cell().column != column { @tick() }
-  for _ in 0..2 { @call(:turn(side)) }
-}
-
-// Turns about twice at each end of a meadow, so that the lead pair has a habit in column 45.
-fn day_with_habits() -> Day {
-  var today = Day { field: Field(_ => :sod), team: Team.new(gate) }
-  today.call(:on)
-  for furrow in 0..4 { today.turn_at_end_of(furrow) }
-  today
-}
-
-fn Day.wait_for_swing(edit self) {
-  while @team.pairs[0].mind.head() is none { @tick() }
-}
-
 test "a warning is timed from when the heads swing, even while the team stands" {
-  var today = day_with_habits()
+  var today = after_furrows(4)
   today.wait_for_swing()
   expect today.beats_since_swing[0] == 0
   today.wait(5)
@@ -130,38 +150,17 @@ test "a warning is timed from when the heads swing, even while the team stands" 
 }
 
 test "turns get quicker as the pairs come to expect them" {
-  var today = Day { field: Field(_ => :sod), team: Team.new(gate) }, times = List<Int>()
-  today.call(:on)
+  var today = set_off(meadow()), times = List<Int>()
   for furrow in 0..10 {
     today.turn_at_end_of(furrow)
-    times.push(today.time_to_walk())
+    times.push(today.time_steps(20).sum())
   }
 
   expect times == [84, 84, 84, 84, 78, 78, 66, 66, 60, 60]
 }
 
-// The beats that each of some steps takes, starting with the one that's under way.
-fn Day.time_steps(edit self, steps: Int) -> List<Int> {
-  var times = List<Int>()
-  for _ in 0..steps {
-    (start, lead) = (@beats_left, @team.pairs[0].pose)
-    while @team.pairs[0].pose == lead { @tick() }
-    times.push(start - @beats_left)
-  }
-
-  times
-}
-
-// A team that has just taken its first step from the gate, at a trot.
-fn trot_into(take land: Field) -> Day {
-  var today = Day { field: land, team: Team.new(gate) }
-  today.call(:trot)
-  today.tick()
-  today
-}
-
 test "a trot takes two steps in three beats, however often it's called" {
-  var today = trot_into(Field(_ => :sod))
+  var today = trot_into(meadow())
   for _ in 0..5 {
     today.call(each(Call.on, Call.trot))
     expect today.time_steps(2) == [2, 1]
@@ -169,13 +168,12 @@ test "a trot takes two steps in three beats, however often it's called" {
 }
 
 test "a snag takes as long at a trot, which goes on afterward" {
-  var today =
-    trot_into(Field(cell => if cell == Cell { column: 10, row: 2 } { :tree } else { :sod }))
+  var today = trot_into(meadow_with_tree())
   expect today.time_steps(7) == [2, 1, 2, 1, 8, 2, 1]
 }
 
 test "a trot that's called with a turn waits until the last pair has been dragged round" {
-  var today = trot_into(Field(_ => :sod))
+  var today = trot_into(meadow())
   for call in [Call.turn(:right), Call.turn(:right), Call.trot] { today.call(call) }
   expect today.time_steps(18) == [2, 4, 4, 4, 5, 5, 5, 5, 5, 5, 5, 5, 5, 4, 4, 4, 1, 2]
 }
@@ -190,7 +188,7 @@ test "a team that's called round from a hedge shuffles as slowly, and then trots
 }
 
 test "left and right end a trot, even if they add nothing to the turn" {
-  var today = trot_into(Field(_ => :sod))
+  var today = trot_into(meadow())
   turn = Call.turn(each(Side.all))
   for _ in 0..3 {
     today.call(:trot)
@@ -201,7 +199,7 @@ test "left and right end a trot, even if they add nothing to the turn" {
 
 // The lead pair's heads have just swung, nine steps short of its habit's place.
 fn trot_to_warning() -> Day {
-  var today = day_with_habits()
+  var today = after_furrows(4)
   today.call(:trot)
   today.wait_for_swing()
   today
@@ -230,9 +228,7 @@ test "on brings back the pace of a trot that a warning had slowed" {
 }
 
 test "a turn that every pair expects is walked only until the lead pair is round" {
-  var today = Day { field: Field(_ => :sod), team: Team.new(gate) }
-  today.call(:on)
-  for furrow in 0..9 { today.turn_at_end_of(furrow) }
+  var today = after_furrows(9)
   today.call(:trot)
   times = today.time_steps(17)
   expect times[1..7].all(beats => beats == 3) and times[7..].sum() == 15

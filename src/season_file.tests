@@ -1,6 +1,7 @@
 import system { FakeDisk, FakeLog }
 import tasks
 import ./day { Call }
+import ./helpers { after_walk }
 import ./layout
 import ./team { PairIndex }
 
@@ -89,18 +90,12 @@ test "whatever is played, each sunset's season is read back as it was" (
   }
 }
 
-fn after_empty_day(year: Season) -> Season {
-  var today = year.dawn()
-  today.unyoke()
-  year.after(today)
-}
-
 test "a file that was edited by hand before it was opened can be saved" {
   Fs.files["season"] = concat([saved, "\r\n"])
   (opened, year) = open("season")
   var file = opened
-  file.save(after_empty_day(year))
-  expect open("season").1 == after_empty_day(year)
+  file.save(after_walk(year, 0))
+  expect open("season").1 == after_walk(year, 0)
 }
 
 test "whatever fails during some saves, the next one works" {
@@ -108,12 +103,12 @@ test "whatever fails during some saves, the next one works" {
   var file = create("season", year)
   simulate(() => {
     for _ in 0..2 {
-      year = after_empty_day(year)
+      year = after_walk(year, 0)
       file.save(year) catch io.Error(_) {}
     }
   })
 
-  year = after_empty_day(year)
+  year = after_walk(year, 0)
   file.save(year)
   expect open("season").1 == year
 }

@@ -1,9 +1,8 @@
+import ./helpers { meadow }
 import ./layout { Seed }
 
 // The team starts on rows 11 and 12, with its lead pair in column 19.
 fn new_team() -> Team { Team.new(Point { x: 104, y: 384 }) }
-
-fn meadow() -> Field { Field(_ => :sod) }
 
 fn Team.lead(self) -> Pose { @pairs[0].pose }
 
