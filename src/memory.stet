@@ -1,4 +1,6 @@
 // What a pair of oxen remembers of its turns, and the habits that it draws from them.
+part sidestep
+
 import json { Json }
 import ./field
 import ./geometry { Compass, Heading, Point, Pose, Side, about_turn, pace, quarter_turn }
@@ -40,13 +42,6 @@ pub fn Turn.agrees_with(self, other: Turn) -> Bool {
     and -tolerance <= @facing.distance(@place, other.place) <= tolerance
 }
 
-// The most straight steps that a sidestep has between its two quarter turns.
-const sidestep_gap = 3
-
-// A quarter turn that a turn back may yet follow. If it was a turn back itself, it `is_sidestep`
-// whatever follows.
-pub data Quarter { turn: Turn, straight_steps: Size, is_sidestep: Bool }
-
 pub type Memory {
   pub readonly temper: Temper,
   // The pair's last turns, with the oldest first. One that it has been made to forget leaves a gap,
@@ -54,7 +49,7 @@ pub type Memory {
   pub readonly turns: List<Turn?>,
   // The turn that the pair is in the middle of.
   pub readonly making: Turn? = none,
-  // A quarter turn is held back from `turns` until it's too late to be half of a sidestep.
+  // A quarter turn that's kept out of `turns` for now. sidestep.stet says why, and for how long.
   pub readonly held: Quarter? = none,
 }
   claim @turns.size <= @temper.span
@@ -84,8 +79,10 @@ fn is_within_field(remembered: Turn?) -> Bool {
   field.has_point(turn.place)
 }
 
-// The memory after a night, which loses any turn that hadn't come to count.
-pub fn Memory.rested(self) -> Memory { Memory { temper: @temper, turns: @turns, held: none } }
+// A night loses any turn that hadn't come to count.
+pub fn Memory.kept_overnight(self) -> Memory {
+  Memory { temper: @temper, turns: @turns, held: none }
+}
 
 fn Turn.is_backed_by(self, remembered: Turn?) -> Bool {
   remembered is some(other) and @agrees_with(other)
@@ -149,25 +146,6 @@ spec fn Memory.has_turn_ended(self, bend: Int) -> Bool {
   @making is some(turn) and bend * turn.side.sign <= 0
 }
 
-// Whether a step with this bend shows that the pair has just made a sidestep.
-pub fn Memory.has_sidestepped(self, bend: Int) -> Bool {
-  claim result == (@held is not none and @making?.sweep == 3 and @has_turn_ended(bend))
-
-  @held is not none
-    and @making is some(back)
-    and back.sweep == quarter_turn
-    and geometry.side_of(bend) != some(back.side)
-}
-
-// The memory without any quarter turn that has yet to count.
-pub fn Memory.without_quarters(self) -> Memory {
-  claim result.temper == @temper and result.turns == @turns and result.held is none
-  claim result.making == if @making?.sweep == 3 { none } else { @making }
-
-  making = if @making?.sweep == quarter_turn { none } else { @making }
-  Memory { ..copy self, making, held: none }
-}
-
 // **One turn, one memory.** This is all that a step does to a memory. A turn is added once, at the
 // step that makes it count, and each turn before it then moves one place nearer to being forgotten.
 pub spec fn Memory.is_one_step_after(self, before: Memory, from: Pose, to: Heading) -> Bool {
@@ -179,33 +157,7 @@ pub spec fn Memory.is_one_step_after(self, before: Memory, from: Pose, to: Headi
   ended = if before.has_turn_ended(bend) { before.making } else { none }
   if ended is some(turn) and turn.sweep > 3 { return @has_added(before, turn) and @held is none }
 
-  // **A sidestep doesn't count.** A quarter turn that ends while another is held replaces it.
-  latest = if ended is some(turn) and turn.sweep == 3 {
-    some(Quarter { turn, straight_steps: 0, is_sidestep: before.held is not none })
-  } else {
-    before.held
-  }
-
-  quarter = latest else return @turns == before.turns and @held is none
-  is_too_late = if @making is some(turn) {
-    turn.side == quarter.turn.side or turn.sweep > 3
-  } else {
-    quarter.straight_steps >= 3 or geometry.compass(from.heading) is none
-  }
-
-  if is_too_late {
-    @held is none
-      and if quarter.is_sidestep {
-        @turns == before.turns
-      } else {
-        @has_added(before, quarter.turn)
-      }
-  } else {
-    @turns == before.turns
-      and @held is some(now)
-      and now == Quarter { ..quarter, straight_steps: now.straight_steps }
-      and now.straight_steps == quarter.straight_steps + if @making is none { 1 } else { 0 }
-  }
+  @has_held_or_counted(before, ended, from)
 }
 
 spec fn Memory.has_added(self, before: Memory, turn: Turn) -> Bool {
@@ -281,9 +233,7 @@ pub fn Memory.observe(edit self, from: Pose, to: Heading) {
   } else {
     if @making.take() is some(ended) {
       if ended.sweep > quarter_turn { @remember(ended) }
-      if ended.sweep == quarter_turn {
-        quarter = Quarter { turn: ended, straight_steps: 0, is_sidestep: quarter is not none }
-      }
+      if ended.sweep == quarter_turn { quarter = Quarter(ended, quarter) }
     }
 
     if geometry.side_of(bend) is some(side) and geometry.compass(from.heading) is some(facing) {
@@ -294,32 +244,11 @@ pub fn Memory.observe(edit self, from: Pose, to: Heading) {
   if quarter is some(last) { @hold_or_count(last, from.heading) }
 }
 
-// Holds a quarter turn for one more step, unless that step has made it too late for a sidestep.
-fn Memory.hold_or_count(edit self, quarter: Quarter, heading: Heading) {
-  proved require quarter.turn.sweep == quarter_turn
-
-  is_square = geometry.compass(heading) is not none
-  if @making is some(back) and back.side != quarter.turn.side and back.sweep <= quarter_turn {
-    @held = quarter
-  } else if @making is none and is_square and quarter.straight_steps < sidestep_gap {
-    @held = Quarter { ..quarter, straight_steps: quarter.straight_steps + 1 }
-  } else if not quarter.is_sidestep {
-    @remember(quarter.turn)
-  }
-}
-
 fn Memory.remember(edit self, turn: Turn) {
   proved require turn.sweep >= quarter_turn
 
   if @turns.size >= @temper.span { _ = @turns.remove(0) }
   @turns.push(turn)
-}
-
-// The memory as it will be if the pair keeps straight on until a held turn counts.
-pub fn Memory.settled(self) -> Memory {
-  var settled = @rested()
-  if @held is some(quarter) and not quarter.is_sidestep { settled.remember(quarter.turn) }
-  settled
 }
 
 // Weakens a habit, by forgetting the oldest turn that it rests on.

@@ -172,7 +172,9 @@ test "a quarter turn counts at the step that makes it too late for a sidestep, a
   var early = Memory(:quick), late = Memory(:quick)
   early.walk(marks[..marks.size - 1])
   late.walk(marks)
-  expect early.turns.is_empty() and early.rested() == Memory(:quick) and late.turns.size == 1
+  expect early.turns.is_empty()
+    and early.kept_overnight() == Memory(:quick)
+    and late.turns.size == 1
 }
 
 test "a sidestep ages no turn, even in a memory that's full" {

@@ -16,11 +16,13 @@ pub type Urge = calm | warning(Warning) | heeding(Size)
 pub type Mind { pub readonly memory: Memory, pub readonly urge: Urge = :calm }
   claim if @urge is :warning(warning) {
     @memory.evidence(warning.habit) >= @memory.temper.needs
-      and @memory.settled().evidence(warning.habit) >= @memory.temper.needs
+      and @memory.once_held_turn_counts().evidence(warning.habit) >= @memory.temper.needs
       and @memory.making is none
       and least_warning <= warning.steps_shown + warning.steps_left <= usual_warning
   }
-  claim every method except [observe, dismiss_sidestep] { @memory.has_only_forgotten(old @memory) }
+  claim every method except [observe, drop_uncounted_quarters] {
+    @memory.has_only_forgotten(old @memory)
+  }
 
 pub fn Mind.new(take memory: Memory) -> Mind { Mind { memory } }
 
@@ -107,23 +109,23 @@ pub fn Mind.observe(edit self, from: Pose, to: Pose) {
   }
 }
 
-pub fn Mind.dismiss_sidestep(edit self) {
-  claim @memory == (old @memory).without_quarters() and @urge == old @urge
+// For a pair that comes to the end of a sidestep of the lead pair's. See sidestep.stet.
+pub fn Mind.drop_uncounted_quarters(edit self) {
+  claim @memory.has_dropped_quarters(old @memory) and @urge == old @urge
 
-  @memory = @memory.without_quarters()
+  @memory.drop_uncounted_quarters()
 }
 
-// A quarter turn that's held will count before a warning runs out, and may push out the oldest
-// turn. So a pair warns only of a habit that it has both now and then.
+// A pair warns only of a habit that it has now, and will still have once any held turn counts.
 fn look_ahead(memory: Memory, pose: Pose) -> Urge {
   claim if result is :warning(warning) {
     memory.evidence(warning.habit) >= memory.temper.needs
-      and memory.settled().evidence(warning.habit) >= memory.temper.needs
+      and memory.once_held_turn_counts().evidence(warning.habit) >= memory.temper.needs
       and warning.steps_shown == 0
       and least_warning <= warning.steps_left <= usual_warning
   }
 
-  for habit in memory.settled().habits() {
+  for habit in memory.once_held_turn_counts().habits() {
     steps_left = habit.facing.distance(pose.at, habit.place).floor_div(pace)
     if geometry.compass(pose.heading) == some(habit.facing)
         and least_warning <= steps_left <= usual_warning

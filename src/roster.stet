@@ -36,8 +36,8 @@ pub fn Roster.of(oxen: Team) -> Roster {
   proved require oxen.remembers_only_the_field()
   claim result.matches(oxen)
 
-  rested = oxen.pairs.map(pair => pair.mind.memory.rested())
-  Roster { memories: [rested[0], rested[1], rested[2], rested[3]] }
+  kept = oxen.pairs.map(pair => pair.mind.memory.kept_overnight())
+  Roster { memories: [kept[0], kept[1], kept[2], kept[3]] }
 }
 
 // Whether a pair has changed places with the lead pair, and nothing else has changed.

@@ -234,7 +234,8 @@ fn Team.meets_sidestep(self, pair: PairIndex) -> Bool {
 // once toward a warning. It starts a tug only with cause, and a tug keeps its side and runs out.
 spec fn Pair.has_walked(self, before: Pair, from: Pose, to: Pose, meets_sidestep: Bool) -> Bool {
   opaque
-  kept = if meets_sidestep { before.mind.memory.without_quarters() } else { before.mind.memory }
+  var kept = before.mind.memory
+  if meets_sidestep { kept.drop_uncounted_quarters() }
   is_tug_allowed = match (before.tug, @tug) {
     (_, none) => true
     (none, some(tug)) => before.may_turn(from, tug.side)
@@ -486,7 +487,7 @@ fn Pair.follow(edit self, from: Pose, to: Pose, ahead: [Pose], aim: Heading, mee
     @tug = Tug { side: habit.side, stage: 0 }
   }
 
-  if meets_sidestep { @mind.dismiss_sidestep() }
+  if meets_sidestep { @mind.drop_uncounted_quarters() }
   @mind.observe(from, to)
 }
 
