@@ -55,15 +55,15 @@ spec fn Pair.is_on_course(self, on_track: Pose) -> Bool {
     }
 }
 
+// A place on the lead pair's track. sidestep.stet says why the end of a sidestep is marked.
+data Footprint { pose: Pose, ends_sidestep: Bool = false }
+
 pub type Team {
   // The lead pair comes first.
   pub readonly pairs: [Pair; pair_count],
   pub readonly plow: Point,
   // Where the lead pair is, and then where it was before each of its last steps.
-  track: [Pose; track_size],
-  // The places on the track where a sidestep of the lead pair's ended. The track leaves out its
-  // shuffles, so the pairs behind can't always tell a sidestep by their own steps.
-  sidestep_ends: [Bool; track_size] = [false; track_size],
+  track: [Footprint; track_size],
   // The heading that the lead pair is turning to, or is on.
   pub readonly aim: Heading,
   // The heading that it had when it last had no turn to make.
@@ -77,18 +77,19 @@ pub type Team {
   claim @plow.is_within(64, @pairs[pair_count - 1].pose.at)
   // A pair faces along the lead pair's track, unless it's tugging.
   claim every i in 0..pair_count {
-    @pairs[i].pose.heading == @track[i * spacing].heading or (i > 0 and @pairs[i].tug is not none)
+    @pairs[i].pose.heading == @track[i * spacing].pose.heading
+      or (i > 0 and @pairs[i].tug is not none)
   }
-  claim @pairs[0].pose == @track[0] and @pairs[0].tug is none
+  claim @pairs[0].pose == @track[0].pose and @pairs[0].tug is none
   // The track is made of steps, and one that sets off along a row or a column goes a full pace.
-  claim every i in 1..track_size { @track[i].leads_to(@track[i - 1].at) }
+  claim every i in 1..track_size { @track[i].pose.leads_to(@track[i - 1].pose.at) }
   // The team aims along a row or a column, and never more than an about-turn round.
   claim @aim.floor_mod(quarter_turn) == 0 and @last_straight.floor_mod(quarter_turn) == 0
   claim (@aim - @last_straight).abs() <= about_turn
-  claim (@track[0].heading - @last_straight).abs() < about_turn
-  claim @pairs[0].mind.head() is none or @track[0].heading == @last_straight
+  claim (@track[0].pose.heading - @last_straight).abs() < about_turn
+  claim @pairs[0].mind.head() is none or @track[0].pose.heading == @last_straight
   // **A turn that's over doesn't count.** A team that faces its aim takes two calls either way.
-  claim @aim != @track[0].heading or @last_straight == @aim
+  claim @aim != @track[0].pose.heading or @last_straight == @aim
   // Each pair has its own temper, and keeps its place in the team all day.
   claim every i in 0..pair_count {
     every j in 0..i { @pairs[i].mind.memory.temper != @pairs[j].mind.memory.temper }
@@ -99,12 +100,12 @@ pub type Team {
     }
   }
   // Each pair counts down to the place that it warns of.
-  claim every i in 0..pair_count { @pairs[i].is_on_course(@track[i * spacing]) }
+  claim every i in 0..pair_count { @pairs[i].is_on_course(@track[i * spacing].pose) }
   // Once a call has changed the aim, the turn is the player's.
   claim every pub method except [step] { @aim == old @aim or not @is_turning_unasked }
   // Only a step teaches a pair anything.
   claim every pub method except [step] {
-    @track == old @track and @sidestep_ends == old @sidestep_ends and every i in 0..pair_count {
+    @track == old @track and every i in 0..pair_count {
       @pairs[i].mind.memory.has_only_forgotten((old @pairs)[i].mind.memory)
     }
   }
@@ -119,14 +120,14 @@ pub spec fn Pair.may_turn(self, on_track: Pose, side: Side) -> Bool {
 }
 
 pub spec fn Team.may_turn(self, pair: PairIndex, side: Side) -> Bool {
-  @pairs[pair].may_turn(@track[pair * spacing], side)
+  @pairs[pair].may_turn(@track[pair * spacing].pose, side)
 }
 
 // Whether every pair and all of its track are due east of the plow, by four to thirteen columns.
 pub spec fn Team.is_lined_up_from(self, plow: Point) -> Bool {
-  (every i in 0..pair_count { @pairs[i].pose == @track[i * spacing] })
+  (every i in 0..pair_count { @pairs[i].pose == @track[i * spacing].pose })
     and every i in 0..track_size {
-      @track[i].at.y == plow.y and 64 <= @track[i].at.x - plow.x <= 208
+      @track[i].pose.at.y == plow.y and 64 <= @track[i].pose.at.x - plow.x <= 208
     }
 }
 
@@ -144,16 +145,16 @@ pub fn Team.new(plow: Point, roster: Roster = Roster.untrained()) -> Team {
   claim result.is_lined_up_from(plow)
   claim result.is_fresh_from(roster)
 
-  var track = [Pose { at: plow, heading: 0 }; track_size]
+  var track = [Footprint { pose: Pose { at: plow, heading: 0 } }; track_size]
   for i in 0..track_size {
-    track[i].at.x += plow_chain_length + (track_size - 1 - i) * pace
+    track[i].pose.at.x += plow_chain_length + (track_size - 1 - i) * pace
   }
 
   pairs = [
-    Pair { pose: track[0], mind: Mind(roster.memories[0]) },
-    Pair { pose: track[spacing], mind: Mind(roster.memories[1]) },
-    Pair { pose: track[2 * spacing], mind: Mind(roster.memories[2]) },
-    Pair { pose: track[3 * spacing], mind: Mind(roster.memories[3]) },
+    Pair { pose: track[0].pose, mind: Mind(roster.memories[0]) },
+    Pair { pose: track[spacing].pose, mind: Mind(roster.memories[1]) },
+    Pair { pose: track[2 * spacing].pose, mind: Mind(roster.memories[2]) },
+    Pair { pose: track[3 * spacing].pose, mind: Mind(roster.memories[3]) },
   ]
 
   Team { pairs, plow, track, aim: 0, last_straight: 0 }
@@ -180,7 +181,7 @@ pub fn Team.call_turn(edit self, side: Side) {
 
   @aim = aim
   @is_turning_unasked = false
-  if aim == @track[0].heading { @last_straight = aim }
+  if aim == @track[0].pose.heading { @last_straight = aim }
 }
 
 // Tells every pair whose heads are swung to keep straight on.
@@ -204,7 +205,7 @@ pub spec fn is_open_around(land: Field, at: Point) -> Bool {
 // Whether each pair has room where it stands, and on the track that it has yet to follow.
 pub spec fn Team.fits_in(self, land: Field) -> Bool {
   (every i in 0..pair_count { is_open_around(land, @pairs[i].pose.at) })
-    and every i in 0..track_size { is_open_around(land, @track[i].at) }
+    and every i in 0..track_size { is_open_around(land, @track[i].pose.at) }
 }
 
 pub spec fn Team.remembers_only_the_field(self) -> Bool {
@@ -225,25 +226,20 @@ fn has_room(land: Field, at: Point) -> Bool {
 // otherwise balks.
 pub type Progress = walked | shuffled | balked
 
-// Whether a following pair's next step is to or from the end of a sidestep.
-fn Team.meets_sidestep(self, pair: PairIndex) -> Bool {
-  pair > 0 and (@sidestep_ends[pair * spacing] or @sidestep_ends[pair * spacing - 1])
-}
-
 // All that one step along the track may do to a pair. It learns from that step once, and counts it
 // once toward a warning. It starts a tug only with cause, and a tug keeps its side and runs out.
-spec fn Pair.has_walked(self, before: Pair, from: Pose, to: Pose, meets_sidestep: Bool) -> Bool {
+spec fn Pair.has_walked(self, before: Pair, from: Footprint, to: Footprint) -> Bool {
   opaque
   var kept = before.mind.memory
-  if meets_sidestep { kept.drop_uncounted_quarters() }
+  if from.ends_sidestep or to.ends_sidestep { kept.drop_uncounted_quarters() }
   is_tug_allowed = match (before.tug, @tug) {
     (_, none) => true
-    (none, some(tug)) => before.may_turn(from, tug.side)
+    (none, some(tug)) => before.may_turn(from.pose, tug.side)
     (some(was), some(tug)) => tug.side == was.side and tug.stage == was.stage + 1
   }
 
-  to.at.is_a_step_from(from.at)
-    and @mind.memory.is_one_step_after(kept, from, to.heading)
+  to.pose.at.is_a_step_from(from.pose.at)
+    and @mind.memory.is_one_step_after(kept, from.pose, to.pose.heading)
     and @mind.has_counted_one_step(before.mind)
     and is_tug_allowed
 }
@@ -254,25 +250,43 @@ proof fn open_ground_is_on_field(land: Field, at: Point) {
   prove if is_open_around(land, at) { land.at(at.cell()) is :sod | :furrow(_) }
 }
 
-proof fn walk_stays_within_field(
-  now: Pair,
-  before: Pair,
-  from: Pose,
-  to: Pose,
-  meets_sidestep: Bool,
-) {
-  claim if now.has_walked(before, from, to, meets_sidestep)
+proof fn walk_stays_within_field(now: Pair, before: Pair, from: Footprint, to: Footprint) {
+  claim if now.has_walked(before, from, to)
       and before.mind.memory.is_within_field()
-      and field.has_point(from.at) {
+      and field.has_point(from.pose.at) {
     now.mind.memory.is_within_field()
   }
+}
+
+// The footprint that a pair's next step is from. The marks on the track aren't for the lead pair.
+spec fn Team.footprint_of(self, pair: PairIndex) -> Footprint {
+  if pair == 0 { Footprint { pose: @pairs[0].pose } } else { @track[pair * spacing] }
 }
 
 // Whether none of the track between a pair and the lead runs to this side of the pair's own
 // heading.
 spec fn Team.has_kept_from(self, side: Side, pair: PairIndex) -> Bool {
   every i in 0..pair * spacing {
-    (@track[i].heading - @track[pair * spacing].heading) * side.sign <= 0
+    (@track[i].pose.heading - @track[pair * spacing].pose.heading) * side.sign <= 0
+  }
+}
+
+// The track is the way that the lead pair really went, so the others learn only real turns. The end
+// of each sidestep is marked where it happened, and nothing else is.
+spec fn Team.has_kept_track(self, before: Team, progress: Progress) -> Bool {
+  if progress is :balked { return @track == before.track }
+
+  lead = before.track[0]
+  ends_sidestep = lead.ends_sidestep
+    or before.pairs[0].mind.memory.has_sidestepped((@aim - lead.pose.heading).sign())
+
+  if progress is :shuffled {
+    @track[0].ends_sidestep == ends_sidestep
+      and every i in 1..track_size { @track[i] == before.track[i] }
+  } else {
+    not @track[0].ends_sidestep
+      and @track[1] == Footprint { ..lead, ends_sidestep }
+      and every i in 2..track_size { @track[i] == before.track[i - 1] }
   }
 }
 
@@ -282,18 +296,13 @@ pub fn Team.step(edit self, land: Field) -> Progress {
   // **No turn without cause.** Apart from a call, only a lead pair that may turn unasked changes
   // the team's aim. The lead pair only ever turns toward that aim, and no hedge stops it turning.
   claim if geometry.side_of(@aim - old @aim) is some(side) { (old self).may_turn(0, side) }
-  claim @track[0].heading == lead_was.pose.heading + (@aim - lead_was.pose.heading).sign()
+  claim @track[0].pose.heading == lead_was.pose.heading + (@aim - lead_was.pose.heading).sign()
 
   // **A step of warning is a step walked.** Unless the team moves on, no warning grows and no tug
   // starts.
   claim every i in 0..pair_count {
     if result is :walked {
-      @pairs[i].has_walked(
-        (old @pairs)[i],
-        (old @track)[i * spacing],
-        @track[i * spacing],
-        (old self).meets_sidestep(i),
-      )
+      @pairs[i].has_walked((old @pairs)[i], (old self).footprint_of(i), @track[i * spacing])
     } else if result is :balked or i > 0 {
       @pairs[i] == (old @pairs)[i]
     }
@@ -308,61 +317,44 @@ pub fn Team.step(edit self, land: Field) -> Progress {
   }
 
   claim if result is :shuffled {
-    @track[0].at == lead_was.pose.at
+    @track[0].pose.at == lead_was.pose.at
       and @pairs[0].mind.head() is none
       and @pairs[0].mind.memory.is_one_step_after(
         lead_was.mind.memory,
         lead_was.pose,
-        @track[0].heading,
+        @track[0].pose.heading,
       )
   }
 
-  // The track is the way that the lead pair really went, so the others learn only real turns.
-  claim every i in 1..track_size {
-    @track[i] == (old @track)[if result is :walked { i - 1 } else { i }]
-  }
-
-  // The end of each sidestep is marked where it happened, and nothing else is.
-  claim if result is :walked {
-    not @sidestep_ends[0]
-      and every i in 2..track_size { @sidestep_ends[i] == (old @sidestep_ends)[i - 1] }
-  } else {
-    every i in 1..track_size { @sidestep_ends[i] == (old @sidestep_ends)[i] }
-  }
-
-  claim @sidestep_ends[if result is :walked { 1 } else { 0 }]
-    == ((old @sidestep_ends)[0]
-      or (result is not :balked
-        and lead_was.mind.memory.has_sidestepped((@aim - lead_was.pose.heading).sign())))
+  claim @has_kept_track(old self, result)
 
   // The team walks whenever there's room, and never where there isn't.
   claim (result is :walked) == is_open_around(
     land,
-    lead_was.pose.at.plus(geometry.stride(lead_was.pose.heading, @track[0].heading)),
+    lead_was.pose.at.plus(geometry.stride(lead_was.pose.heading, @track[0].pose.heading)),
   )
   claim if (old self).fits_in(land) { @fits_in(land) }
   claim if (old self).fits_in(land) and (old self).remembers_only_the_field() {
     @remembers_only_the_field()
   } by {
     prove every i in 0..pair_count { @pairs[i].mind.memory.is_within_field() } by {
-      open_ground_is_on_field(land, (old @track)[i * spacing].at)
+      open_ground_is_on_field(land, (old @track)[i * spacing].pose.at)
       walk_stays_within_field(
         @pairs[i],
         (old @pairs)[i],
-        (old @track)[i * spacing],
+        (old self).footprint_of(i),
         @track[i * spacing],
-        (old self).meets_sidestep(i),
       )
       memory.stays_within_field(
         @pairs[0].mind.memory,
         lead_was.mind.memory,
         lead_was.pose,
-        @track[0].heading,
+        @track[0].pose.heading,
       )
     }
   }
 
-  lead = @track[0]
+  lead = @track[0].pose
   if @aim == lead.heading { @let_lead_choose() }
 
   heading = lead.heading + (@aim - lead.heading).sign()
@@ -371,38 +363,33 @@ pub fn Team.step(edit self, land: Field) -> Progress {
   if not is_clear and heading == lead.heading { return :balked }
 
   if heading == @aim { @last_straight = heading }
-  if @pairs[0].mind.memory.has_sidestepped(heading - lead.heading) { @sidestep_ends[0] = true }
+  if @pairs[0].mind.memory.has_sidestepped(heading - lead.heading) {
+    @track[0].ends_sidestep = true
+  }
+
   if not is_clear {
-    @track[0].heading = heading
+    @track[0].pose.heading = heading
     @pairs[0].pose.heading = heading
-    @pairs[0].mind.observe(lead, @track[0])
+    @pairs[0].mind.observe(lead, @track[0].pose)
     return :shuffled
   }
 
   track_was = @track
-  meets_sidestep = [false, @meets_sidestep(1), @meets_sidestep(2), @meets_sidestep(3)]
-  for i in reverse 1..track_size {
-    (@track[i], @sidestep_ends[i]) = (@track[i - 1], @sidestep_ends[i - 1])
-  }
-
-  (@track[0], @sidestep_ends[0]) = (next, false)
+  for i in reverse 1..track_size { @track[i] = @track[i - 1] }
+  @track[0] = Footprint { pose: next }
   @pairs[0].lead(next)
   for i in 1..pair_count {
-    invariant @pairs[i - 1].pose.at.is_within(2 * pace, @track[(i - 1) * spacing].at)
+    invariant @pairs[i - 1].pose.at.is_within(2 * pace, @track[(i - 1) * spacing].pose.at)
 
     // The pairs that are still to move are as they were.
     invariant every j in 1..pair_count { j < i or @pairs[j] == (old @pairs)[j] }
     invariant every j in 0..i {
-      @pairs[j].has_walked(
-        (old @pairs)[j],
-        track_was[j * spacing],
-        @track[j * spacing],
-        meets_sidestep[j],
-      ) and @pairs[j].is_on_course(@track[j * spacing])
+      @pairs[j].has_walked((old @pairs)[j], (old self).footprint_of(j), @track[j * spacing])
+        and @pairs[j].is_on_course(@track[j * spacing].pose)
     }
 
     invariant every j in 0..i {
-      (@pairs[j].pose.heading == @track[j * spacing].heading or @pairs[j].tug is not none)
+      (@pairs[j].pose.heading == @track[j * spacing].pose.heading or @pairs[j].tug is not none)
         and (j == 0 or @pairs[j].pose.at.is_within(chain_length, @pairs[j - 1].pose.at))
     }
 
@@ -419,13 +406,12 @@ pub fn Team.step(edit self, land: Field) -> Progress {
     }
 
     (from, to) = (track_was[i * spacing], @track[i * spacing])
-    @pairs[i].follow(from, to, track_was[..i * spacing], @aim, meets_sidestep[i])
+    @pairs[i].follow(from, to, track_was[..i * spacing], @aim)
     ahead = @pairs[i - 1].pose.at
-    @pairs[i].take_place(land, to, ahead, ahead.minus(@track[(i - 1) * spacing].at))
+    @pairs[i].take_place(land, to.pose, ahead, ahead.minus(@track[(i - 1) * spacing].pose.at))
 
     // Taking its place changed only where it stands.
-    prove @pairs[i].has_walked((old @pairs)[i], from, to, meets_sidestep[i])
-      and @pairs[i].is_on_course(to)
+    prove @pairs[i].has_walked((old @pairs)[i], from, to) and @pairs[i].is_on_course(to.pose)
   }
 
   @plow = dragged(@plow, @pairs[pair_count - 1].pose.at)
@@ -434,7 +420,7 @@ pub fn Team.step(edit self, land: Field) -> Progress {
 
 // While it has no call to answer, the lead pair may turn the whole team out of habit.
 fn Team.let_lead_choose(edit self) {
-  proved require @aim == @track[0].heading
+  proved require @aim == @track[0].pose.heading
 
   @is_turning_unasked = false
   habit = @pairs[0].mind.act() else return
@@ -450,45 +436,49 @@ fn Pair.lead(edit self, to: Pose) {
     warning.steps_left > 0 or to.heading != @pose.heading
   }
 
-  claim @has_walked(old self, old @pose, to, false) and @is_on_course(to)
+  claim @has_walked(old self, Footprint { pose: old @pose }, Footprint { pose: to })
+    and @is_on_course(to)
 
   @mind.observe(@pose, to)
   @pose = to
 }
 
 // Whether the team has turned to this side on the track ahead of a pair, or is aiming to.
-fn turns_to(side: Side, from: Pose, ahead: [Pose], aim: Heading) -> Bool {
+fn turns_to(side: Side, from: Pose, ahead: [Footprint], aim: Heading) -> Bool {
   geometry.side_of(aim - from.heading) == some(side)
-    or ahead.any(pose => geometry.side_of(pose.heading - from.heading) == some(side))
+    or ahead.any(step => geometry.side_of(step.pose.heading - from.heading) == some(side))
 }
 
 // Whether a pair's warning will end in a tug if the team keeps to its aim. It won't if the track
 // bends before the habit's place, or goes the habit's way after it.
 pub fn Team.will_tug(self, pair: PairIndex) -> Bool {
   :warning(warning) = @pairs[pair].mind.urge else return false
-  (from, ahead) = (@track[pair * spacing], @track[..pair * spacing])
-  reaches_place = ahead.last_items(warning.steps_left).all(pose => pose.heading == from.heading)
+  (from, ahead) = (@track[pair * spacing].pose, @track[..pair * spacing])
+  reaches_place = ahead.last_items(warning.steps_left)
+      .all(step => step.pose.heading == from.heading)
     and (warning.steps_left <= ahead.size or @aim == from.heading)
 
   pair > 0 and reaches_place and not turns_to(warning.habit.side, from, ahead, @aim)
 }
 
 // A pair behind the lead acts on its habit by tugging, unless the team is turning that way anyway.
-fn Pair.follow(edit self, from: Pose, to: Pose, ahead: [Pose], aim: Heading, meets_sidestep: Bool) {
-  proved require @is_on_course(from) and from.leads_to(to.at)
-  claim @has_walked(old self, from, to, meets_sidestep) and @is_on_course(to)
+fn Pair.follow(edit self, from: Footprint, to: Footprint, ahead: [Footprint], aim: Heading) {
+  proved require @is_on_course(from.pose) and from.pose.leads_to(to.pose.at)
+  claim @has_walked(old self, from, to) and @is_on_course(to.pose)
   claim if old @tug is none and @tug is some(tug) {
-    every i in 0..ahead.size { (ahead[i].heading - from.heading) * tug.side.sign <= 0 }
+    every i in 0..ahead.size {
+      (ahead[i].pose.heading - from.pose.heading) * tug.side.sign <= 0
+    }
   }
 
   if @tug is some(tug) {
     @tug = if tug.stage + 1 < tug_stages.size { Tug { ..tug, stage: tug.stage + 1 } } else { none }
-  } else if @mind.act() is some(habit) and not turns_to(habit.side, from, ahead, aim) {
+  } else if @mind.act() is some(habit) and not turns_to(habit.side, from.pose, ahead, aim) {
     @tug = Tug { side: habit.side, stage: 0 }
   }
 
-  if meets_sidestep { @mind.drop_uncounted_quarters() }
-  @mind.observe(from, to)
+  if from.ends_sidestep or to.ends_sidestep { @mind.drop_uncounted_quarters() }
+  @mind.observe(from.pose, to.pose)
 }
 
 // A pair stands on the track, unless it's tugging or the pair ahead hauls it off. It gets off the
