@@ -244,23 +244,25 @@ spec fn Pair.has_walked(self, before: Pair, from: Footprint, to: Footprint) -> B
     and is_tug_allowed
 }
 
-proof fn open_ground_is_on_field(land: Field, at: Point) {
-  claim if is_open_around(land, at) { field.has_point(at) }
-
-  prove if is_open_around(land, at) { land.at(at.cell()) is :sod | :furrow(_) }
-}
-
-proof fn walk_stays_within_field(now: Pair, before: Pair, from: Footprint, to: Footprint) {
-  claim if now.has_walked(before, from, to)
-      and before.mind.memory.is_within_field()
-      and field.has_point(from.pose.at) {
-    now.mind.memory.is_within_field()
-  }
-}
-
 // The footprint that a pair's next step is from. The marks on the track aren't for the lead pair.
 spec fn Team.footprint_of(self, pair: PairIndex) -> Footprint {
   if pair == 0 { Footprint { pose: @pairs[0].pose } } else { @track[pair * spacing] }
+}
+
+// **A step of warning is a step walked.** Unless the team moves on, no warning grows and no tug
+// starts.
+spec fn Team.has_moved_pairs(self, before: Team, progress: Progress) -> Bool {
+  (lead, lead_was) = (@pairs[0], before.pairs[0])
+  match progress {
+    :walked => every i in 0..pair_count {
+      @pairs[i].has_walked(before.pairs[i], before.footprint_of(i), @track[i * spacing])
+    }
+    :shuffled => lead.pose.at == lead_was.pose.at
+      and lead.mind.head() is none
+      and lead.mind.memory.is_one_step_after(lead_was.mind.memory, lead_was.pose, lead.pose.heading)
+      and every i in 1..pair_count { @pairs[i] == before.pairs[i] }
+    :balked => @pairs == before.pairs
+  }
 }
 
 // Whether none of the track between a pair and the lead runs to this side of the pair's own
@@ -268,6 +270,15 @@ spec fn Team.footprint_of(self, pair: PairIndex) -> Footprint {
 spec fn Team.has_kept_from(self, side: Side, pair: PairIndex) -> Bool {
   every i in 0..pair * spacing {
     (@track[i].pose.heading - @track[pair * spacing].pose.heading) * side.sign <= 0
+  }
+}
+
+// **A habit that's right does no harm.** No pair tugs for a turn that those ahead of it have made.
+spec fn Team.has_no_needless_tug(self, before: Team) -> Bool {
+  every i in 1..pair_count {
+    if before.pairs[i].tug is none and @pairs[i].tug is some(tug) {
+      before.has_kept_from(tug.side, i)
+    }
   }
 }
 
@@ -291,67 +302,27 @@ spec fn Team.has_kept_track(self, before: Team, progress: Progress) -> Bool {
 }
 
 pub fn Team.step(edit self, land: Field) -> Progress {
-  spec lead_was = (old @pairs)[0]
+  spec lead_was = (old @pairs)[0].pose
 
   // **No turn without cause.** Apart from a call, only a lead pair that may turn unasked changes
   // the team's aim. The lead pair only ever turns toward that aim, and no hedge stops it turning.
   claim if geometry.side_of(@aim - old @aim) is some(side) { (old self).may_turn(0, side) }
-  claim @track[0].pose.heading == lead_was.pose.heading + (@aim - lead_was.pose.heading).sign()
-
-  // **A step of warning is a step walked.** Unless the team moves on, no warning grows and no tug
-  // starts.
-  claim every i in 0..pair_count {
-    if result is :walked {
-      @pairs[i].has_walked((old @pairs)[i], (old self).footprint_of(i), @track[i * spacing])
-    } else if result is :balked or i > 0 {
-      @pairs[i] == (old @pairs)[i]
-    }
-  }
-
-  // **A habit that's right does no harm.** No pair tugs for a turn that those ahead of it have
-  // made.
-  claim every i in 1..pair_count {
-    if (old @pairs)[i].tug is none and @pairs[i].tug is some(tug) {
-      (old self).has_kept_from(tug.side, i)
-    }
-  }
-
-  claim if result is :shuffled {
-    @track[0].pose.at == lead_was.pose.at
-      and @pairs[0].mind.head() is none
-      and @pairs[0].mind.memory.is_one_step_after(
-        lead_was.mind.memory,
-        lead_was.pose,
-        @track[0].pose.heading,
-      )
-  }
-
-  claim @has_kept_track(old self, result)
+  claim @track[0].pose.heading == lead_was.heading + (@aim - lead_was.heading).sign()
 
   // The team walks whenever there's room, and never where there isn't.
   claim (result is :walked) == is_open_around(
     land,
-    lead_was.pose.at.plus(geometry.stride(lead_was.pose.heading, @track[0].pose.heading)),
+    lead_was.at.plus(geometry.stride(lead_was.heading, @track[0].pose.heading)),
   )
   claim if (old self).fits_in(land) { @fits_in(land) }
+
+  claim @has_moved_pairs(old self, result)
+  claim @has_no_needless_tug(old self)
+  claim @has_kept_track(old self, result)
   claim if (old self).fits_in(land) and (old self).remembers_only_the_field() {
     @remembers_only_the_field()
   } by {
-    prove every i in 0..pair_count { @pairs[i].mind.memory.is_within_field() } by {
-      open_ground_is_on_field(land, (old @track)[i * spacing].pose.at)
-      walk_stays_within_field(
-        @pairs[i],
-        (old @pairs)[i],
-        (old self).footprint_of(i),
-        @track[i * spacing],
-      )
-      memory.stays_within_field(
-        @pairs[0].mind.memory,
-        lead_was.mind.memory,
-        lead_was.pose,
-        @track[0].pose.heading,
-      )
-    }
+    step_stays_within_field(self, old self, result, land)
   }
 
   lead = @track[0].pose
@@ -373,6 +344,25 @@ pub fn Team.step(edit self, land: Field) -> Progress {
     @pairs[0].mind.observe(lead, @track[0].pose)
     return :shuffled
   }
+
+  @walk_to(next, land)
+  :walked
+}
+
+// The lead pair steps to its next place, the others follow in its track, and the plow comes last.
+fn Team.walk_to(edit self, next: Pose, land: Field) {
+  spec lead = (old @track)[0].pose
+  proved require lead.leads_to(next.at) and is_open_around(land, next.at)
+  proved require next.heading == lead.heading + (@aim - lead.heading).sign()
+  proved require next.heading != @aim or @last_straight == @aim
+  proved require if @pairs[0].mind.urge is :warning(warning) {
+    warning.steps_left > 0 or next.heading != lead.heading
+  }
+
+  claim @track[0] == Footprint { pose: next }
+  claim every i in 1..track_size { @track[i] == (old @track)[i - 1] }
+  claim @has_moved_pairs(old self, :walked) and @has_no_needless_tug(old self)
+  claim if (old self).fits_in(land) { @fits_in(land) }
 
   track_was = @track
   for i in reverse 1..track_size { @track[i] = @track[i - 1] }
@@ -415,7 +405,6 @@ pub fn Team.step(edit self, land: Field) -> Progress {
   }
 
   @plow = dragged(@plow, @pairs[pair_count - 1].pose.at)
-  :walked
 }
 
 // While it has no call to answer, the lead pair may turn the whole team out of habit.
@@ -517,4 +506,42 @@ fn dragged(plow: Point, hitch: Point) -> Point {
     x: chain.x * plow_chain_length / length,
     y: chain.y * plow_chain_length / length,
   })
+}
+
+// The rest proves that a team on the field remembers no place beyond it.
+
+proof fn step_stays_within_field(now: Team, before: Team, progress: Progress, land: Field) {
+  require now.has_moved_pairs(before, progress)
+  require before.fits_in(land) and before.remembers_only_the_field()
+  claim now.remembers_only_the_field()
+
+  prove every i in 0..pair_count { now.pairs[i].mind.memory.is_within_field() } by {
+    open_ground_is_on_field(land, before.track[i * spacing].pose.at)
+    walk_stays_within_field(
+      now.pairs[i],
+      before.pairs[i],
+      before.footprint_of(i),
+      now.track[i * spacing],
+    )
+    memory.stays_within_field(
+      now.pairs[0].mind.memory,
+      before.pairs[0].mind.memory,
+      before.pairs[0].pose,
+      now.pairs[0].pose.heading,
+    )
+  }
+}
+
+proof fn open_ground_is_on_field(land: Field, at: Point) {
+  claim if is_open_around(land, at) { field.has_point(at) }
+
+  prove if is_open_around(land, at) { land.at(at.cell()) is :sod | :furrow(_) }
+}
+
+proof fn walk_stays_within_field(now: Pair, before: Pair, from: Footprint, to: Footprint) {
+  claim if now.has_walked(before, from, to)
+      and before.mind.memory.is_within_field()
+      and field.has_point(from.pose.at) {
+    now.mind.memory.is_within_field()
+  }
 }
