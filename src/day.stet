@@ -97,6 +97,26 @@ spec fn Day.may_turn(self, pair: PairIndex, side: Side) -> Bool {
   @team.may_turn(pair, side) and @beats_warned(pair) >= 20
 }
 
+// Whether each unasked turn or tug that has just begun is one that its pair was allowed.
+spec fn Day.has_turned_only_with_cause(self, before: Day) -> Bool {
+  (@team.aim >= before.team.aim or before.may_turn(0, :left))
+    and (@team.aim <= before.team.aim or before.may_turn(0, :right))
+    and every i in 0..pair_count {
+      if before.team.pairs[i].tug is none and @team.pairs[i].tug is some(tug) {
+        before.may_turn(i, tug.side)
+      }
+    }
+}
+
+// Whether the team and the ground are as they were, and the last step is this much nearer its end.
+spec fn Day.has_only_waited(self, beats: Int, before: Day) -> Bool {
+  @team == before.team
+    and @field == before.field
+    and @gait == before.gait
+    and @is_short_step_next == before.is_short_step_next
+    and @beats_to_next_step == max(before.beats_to_next_step - beats, 0)
+}
+
 // **The pace.** Whether the step that has just begun takes as long as it should. A trot halves only
 // a plain step straight ahead, and only swung heads can keep it from that.
 spec fn Day.has_kept_pace(self, before: Day) -> Bool {
@@ -176,51 +196,29 @@ pub fn Day.call(edit self, call: Call) {
 
 // Lets one beat pass.
 pub fn Day.tick(edit self) {
-  claim if not (old self).is_over() and old @gait is not :at_gate {
-    @beats_left == old @beats_left - 1
-  }
+  spec beats_passed = if (old self).is_under_way() { 1 } else { 0 }
+  spec is_step_due =
+    beats_passed > 0 and (old @gait) is :walking | :snagged and old @beats_to_next_step <= 1
 
-  // A team that has stopped does nothing until it's called.
-  claim if not (old @gait is :walking | :snagged) {
-    @team == old @team and @field == old @field and @gait == old @gait
-  }
+  // **The sun.** It moves at every beat from the first call until sunset.
+  claim @beats_left == old @beats_left - beats_passed
 
-  // **A step takes time.** The team waits for the last one to end, and at a walk each takes three
-  // beats or more.
-  claim if old @beats_to_next_step > 1 {
-    @team == old @team and @beats_to_next_step >= old @beats_to_next_step - 1
-  }
-
-  claim if @team.pairs[0].pose != (old @team).pairs[0].pose {
-    @beats_to_next_step >= 3 or @is_trotting
-  }
-
-  claim if @team.pairs[0].pose != (old @team).pairs[0].pose { @has_kept_pace(old self) }
-
-  // A team that's on the move waits no longer than that, and does nothing between its steps.
-  spec is_moving = (old @gait) is :walking | :snagged and not (old self).is_over()
-  claim if is_moving and old @beats_to_next_step > 1 {
-    @beats_to_next_step == old @beats_to_next_step - 1
-  }
-
-  claim if is_moving and old @beats_to_next_step <= 1 {
+  // **The pace.** A team on the move tries a step as soon as the last has had its time. At any
+  // other beat, it only waits.
+  claim if is_step_due {
     @is_one_step_from(old @team, old @field)
   } else {
-    @team == old @team and @field == old @field and @is_short_step_next == old @is_short_step_next
+    @has_only_waited(beats_passed, old self)
   }
 
+  claim @team.pairs[0].pose == (old @team).pairs[0].pose or @has_kept_pace(old self)
+
+  // **The trot.** Of all that a beat can bring, only a balk ends it.
   claim @is_trotting == (old @is_trotting and @gait is not :balked)
+
+  // **The warning.** It's timed by this clock, and comes before any unasked turn or tug.
   claim every i in 0..pair_count { @has_warned_at_most(1, old self, i) }
-
-  claim if geometry.side_of(@team.aim - (old @team).aim) is some(side) {
-    (old self).may_turn(0, side)
-  }
-
-  claim every i in 0..pair_count {
-    if (old @team).pairs[i].tug is none and @team.pairs[i].tug is some(tug) {
-      (old self).may_turn(i, tug.side)
-    }
-  }
+  claim @has_turned_only_with_cause(old self)
 
   if @is_over() or @gait is :at_gate { return }
   for i in 0..pair_count { @beats_since_swing[i] += 1 }
@@ -232,14 +230,15 @@ pub fn Day.tick(edit self) {
 fn Day.step(edit self) {
   require not @is_over()
   proved require @beats_to_next_step == 0
-  claim @team.pairs[0].pose == (old @team).pairs[0].pose or @has_kept_pace(old self)
+
+  // These add no rule to those of `tick`. They spare its proof from looking into the team's step.
   claim @is_one_step_from(old @team, old @field)
+  claim @team.pairs[0].pose == (old @team).pairs[0].pose or @has_kept_pace(old self)
   claim @is_trotting == (old @is_trotting and @gait is not :balked)
   claim every i in 0..pair_count { @has_warned_at_most(0, old self, i) }
-
-  // These spare the proof of `tick` from looking into the team's step.
-  claim if geometry.side_of(@team.aim - (old @team).aim) is some(side) {
-    (old @team).may_turn(0, side) and (old @beats_since_swing)[0] > 20
+  claim if @team.aim != (old @team).aim {
+    (old @team).may_turn(0, if @team.aim < (old @team).aim { :left } else { :right })
+      and (old @beats_since_swing)[0] > 20
   }
 
   claim every i in 0..pair_count {
@@ -253,6 +252,12 @@ fn Day.step(edit self) {
     :balked => (@gait, @is_trotting) = (:balked, false)
     :shuffled => @beats_to_next_step = beats_per_shuffle
     :walked => {
+      // All that the clock needs to know of the step.
+      prove @team.pairs[0].pose.at != (old @team).pairs[0].pose.at
+      prove every i in 0..pair_count {
+        @team.pairs[i].mind.has_counted_one_step((old @team).pairs[i].mind)
+      }
+
       for i, pair in @team.pairs {
         if pair.mind.has_just_swung() { @beats_since_swing[i] = 0 }
       }

@@ -180,6 +180,33 @@ spec fn Memory.follows_bend(self, before: Memory, from: Pose, bend: Int) -> Bool
   }
 }
 
+// **No turn is imagined.** This follows from `is_one_step_after`, and would show up a slip there.
+pub proof fn imagines_no_turn(now: Memory, before: Memory, from: Pose, to: Heading) {
+  require now.is_one_step_after(before, from, to)
+
+  // A pair remembers only a turn that it was making, and begins one only where its heading changes.
+  claim every turn in now.turns {
+    before.turns.has(turn)
+      or before.making == turn
+      or (before.held is some(quarter) and turn == some(quarter.turn))
+  }
+
+  claim if now.making is some(turn) {
+    (to - from.heading) * turn.side.sign > 0
+      and (turn.place == from.at or (before.making is some(begun) and turn.place == begun.place))
+  }
+
+  // No step adds more than one piece of evidence. It adds none unless it ends a turn, or lets go of
+  // one that was held.
+  claim every remembered in now.turns {
+    if remembered is some(turn) {
+      may_add =
+        before.has_turn_ended(to - from.heading) or (before.held is not none and now.held is none)
+      now.evidence(turn) <= before.evidence(turn) + if may_add { 1 } else { 0 }
+    }
+  }
+}
+
 // A step on the field leaves no memory of anywhere else.
 pub proof fn stays_within_field(now: Memory, before: Memory, from: Pose, to: Heading) {
   claim if now.is_one_step_after(before, from, to)
@@ -201,30 +228,7 @@ pub spec fn Memory.has_only_forgotten(self, before: Memory) -> Bool {
 // Follows one step of the pair's own. A turn is remembered once it has ended and can't be part of a
 // sidestep.
 pub fn Memory.observe(edit self, from: Pose, to: Heading) {
-  // **No turn is imagined.** A pair remembers only a turn that it was making, and it begins one
-  // only where its heading changes.
-  claim every turn in @turns {
-    (old @turns).has(turn)
-      or old @making == turn
-      or ((old @held) is some(quarter) and turn == some(quarter.turn))
-  }
-
-  claim if @making is some(turn) {
-    geometry.side_of(to - from.heading) == some(turn.side)
-      and (turn.place == from.at or (old @making is some(begun) and turn.place == begun.place))
-  }
-
   claim @is_one_step_after(old self, from, to)
-
-  // No step adds more than one piece of evidence. It adds none unless it ends a turn, or lets go of
-  // one that was held.
-  claim every remembered in @turns {
-    if remembered is some(turn) {
-      may_add =
-        (old self).has_turn_ended(to - from.heading) or (old @held is not none and @held is none)
-      @evidence(turn) <= (old self).evidence(turn) + if may_add { 1 } else { 0 }
-    }
-  }
 
   bend = to - from.heading
   var quarter = @held.take()
