@@ -3,17 +3,17 @@ import extra/term_ui as ui
 import extra/tui { Frame, Style }
 import ./day { Day }
 import ./field { Field, Ground }
-import ./figures
 import ./geometry { Cell, Compass, Side }
 import ./memory { Turn }
 import ./pair_cards
 import ./scenery
 import ./team { Pair }
+import ./styles
 
 // Each row of the map shows two rows of the field, so that all of it fits on the screen.
 const map_rows = field.rows / 2
 
-const missed_style = figures.on_black(:numbered(112))
+const missed_style = styles.on_black(:numbered(112))
 
 const habit_legend = " habit: facing, turn, × times remembered"
 
@@ -26,7 +26,7 @@ pub fn show_morning(today: Day) {
     runs: [
       tui.Run { text: "██", style: missed_style },
       tui.Run { text: " {today.field.missed()} to plow   " },
-      tui.Run { text: "A", style: figures.alert },
+      tui.Run { text: "A", style: styles.alert },
       tui.Run { text: habit_legend },
     ],
     wraps: false,
@@ -43,7 +43,7 @@ pub fn show_sunset(today: Day) {
       tui.Run { text: " {today.field.score} plowed   " },
       tui.Run { text: "██", style: missed_style },
       tui.Run { text: " {today.field.missed()} missed   " },
-      tui.Run { text: "A", style: figures.alert },
+      tui.Run { text: "A", style: styles.alert },
       tui.Run { text: habit_legend },
     ],
     wraps: false,
@@ -192,7 +192,7 @@ fn line_of(habit: Turn) -> List<Cell> {
 fn put_line(edit frame: Frame, land: Field, habit: Turn, hour: Hour) {
   for at in line_of(habit) {
     behind = ground_behind_line(land, habit, at, hour) else continue
-    style = Style { color: figures.alert.color, background: scenery.shade(behind) }
+    style = Style { color: styles.alert.color, background: scenery.shade(behind) }
     frame.put(at.column, at.row, if habit.facing is :east | :west { "┊" } else { "┈" }, style)
   }
 }
@@ -224,7 +224,7 @@ fn put_letters(edit frame: Frame, places: [Turn]) {
       (taken.has(cell), (cell.column - start.column).abs() + (cell.row - start.row).abs())
     }) else panic("a line crosses the map")
 
-    frame.put(at.column, at.row, name, figures.alert)
+    frame.put(at.column, at.row, name, styles.alert)
     taken.push(at)
   }
 }

@@ -4,23 +4,7 @@ import ./field { Field }
 import ./geometry { Point }
 import ./scenery
 import ./team { Pair, Team }
-
-const black: Color = :numbered(16)
-
-// For colored text off the field, since the terminal's own background may be any color.
-pub fn on_black(color: Color) -> Style { Style { color, background: black } }
-
-// A head that's swung in warning stands out from everything else on the field.
-pub const alert = Style { color: :numbered(226), background: black, bold: true, reverse: true }
-
-pub fn coat(pair: Pair) -> Color {
-  match pair.mind.memory.temper {
-    :quick => :numbered(231)
-    :lark => :numbered(223)
-    :duke => :numbered(216)
-    :stone => :numbered(250)
-  }
-}
+import ./styles
 
 // A head points the way that it faces.
 table head(twelfths: Int) -> Str {
@@ -60,7 +44,7 @@ pub fn put_team(edit frame: Frame, land: Field, oxen: Team) {
 fn put_plow(edit frame: Frame, land: Field, oxen: Team) {
   chain = oxen.pairs[team.pair_count - 1].pose.at.minus(oxen.plow)
   for eighths in [5, 6] {
-    put_over(edit frame, land, along(oxen.plow, chain, eighths), "·", black)
+    put_over(edit frame, land, along(oxen.plow, chain, eighths), "·", styles.black)
   }
 
   put_over(edit frame, land, oxen.plow, "@", :numbered(231))
@@ -78,18 +62,20 @@ fn along(start: Point, line: Point, eighths: Int) -> Point {
 fn put_bodies(edit frame: Frame, land: Field, pair: Pair) {
   (left, right) = pair.oxen()
   ahead = geometry.forward(pair.pose.heading)
-  put_over(edit frame, land, pair.pose.at, "─", coat(pair))
+  put_over(edit frame, land, pair.pose.at, "─", styles.coat(pair))
 
   // There's room for a back behind the head only where the oxen walk along a row.
   if ahead.y == 0 {
-    for ox in [left, right] { put_over(edit frame, land, ox.minus(ahead), "■", coat(pair)) }
+    for ox in [left, right] {
+      put_over(edit frame, land, ox.minus(ahead), "■", styles.coat(pair))
+    }
   }
 }
 
 fn put_heads(edit frame: Frame, land: Field, pair: Pair) {
   (left, right) = pair.oxen()
   for ox in [left, right] {
-    put_over(edit frame, land, ox, head(pair.pose.heading.floor_mod(12)), coat(pair))
+    put_over(edit frame, land, ox, head(pair.pose.heading.floor_mod(12)), styles.coat(pair))
   }
 }
 
@@ -97,5 +83,5 @@ fn put_swung_heads(edit frame: Frame, pair: Pair) {
   side = pair.mind.head() else return
   swung = pair.pose.heading + side.sign * geometry.quarter_turn
   (left, right) = pair.oxen()
-  for ox in [left, right] { put(edit frame, ox, head(swung.floor_mod(12)), alert) }
+  for ox in [left, right] { put(edit frame, ox, head(swung.floor_mod(12)), styles.alert) }
 }

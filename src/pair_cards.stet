@@ -1,10 +1,10 @@
 // The cards beside the field, which show each pair's faces and what it has in mind.
 import extra/term_ui as ui
 import extra/tui { Style }
-import ./figures
 import ./geometry { Side }
 import ./memory { Temper }
 import ./team { Pair, Team }
+import ./styles
 
 // The left ox comes first. By custom it has the shorter name, so that each knows its own.
 pub table names(temper: Temper) -> Str {
@@ -29,7 +29,7 @@ table faces(head: Side?) -> Str {
 // Pairs are numbered from the front.
 pub fn title(index: Int, pair: Pair) {
   ui.label(" {index + 1} {names(pair.mind.memory.temper)}", style: Style {
-    ..figures.on_black(figures.coat(pair)),
+    ..styles.on_black(styles.coat(pair)),
     bold: true,
   })
 }
@@ -37,13 +37,13 @@ pub fn title(index: Int, pair: Pair) {
 pub fn show(oxen: Team) {
   for index, pair in oxen.pairs {
     head = pair.mind.head()
-    coat = figures.on_black(figures.coat(pair))
+    coat = styles.on_black(styles.coat(pair))
     title(index, pair)
     ui.label(horns(head), style: coat)
     ui.label(faces(head), style: coat)
     ui.label(
       " {thought(pair)} ",
-      style: if head is none { Style { dim: true } } else { figures.alert },
+      style: if head is none { Style { dim: true } } else { styles.alert },
       align: :center,
     )
     ui.label("")

@@ -13,6 +13,7 @@ import ./news
 import ./pair_cards
 import ./scenery
 import ./season { Season, length }
+import ./styles
 
 const width = 80
 const least_height = 24
@@ -102,7 +103,7 @@ fn show_evening(evening: Evening) {
   ui.row(() => {
     show_keys("n {if tonight.is_finished() { "harvest" } else { "next day" }}   r replay   q quit")
     ui.spacer()
-    if not evening.is_saved { ui.label(" The day wasn't saved. ", style: figures.alert) }
+    if not evening.is_saved { ui.label(" The day wasn't saved. ", style: styles.alert) }
     ui.spacer()
     ui.label("Season total {tonight.total()}", style: Style { bold: true })
   })
@@ -141,7 +142,7 @@ fn sky(today: Day, columns: Int) {
   span = columns - 14
   ahead = (today.beats_left * span).ceil_div(beats_in_day)
   path = "dawn {"·".repeat(span - ahead)}☼{"─".repeat(ahead)} sunset"
-  ui.label(path, style: figures.on_black(:yellow), width: :fixed(columns))
+  ui.label(path, style: styles.on_black(:yellow), width: :fixed(columns))
 }
 
 // Shows the rows around the lead pair.

@@ -1,9 +1,9 @@
 // The field and the cards, as they show during a day.
 import ../app { Plowing }
 import ../day { Day }
-import ../figures
 import ../roster { Roster }
 import ./screen { Screen }
+import ../styles
 
 test "the first screen has the field, all eight oxen, the plow and the keys" {
   var screen = Screen()
@@ -29,7 +29,7 @@ test "the view follows the team south" {
 
 test "cards and lists are numbered from the front, and a pair keeps its names and its color" {
   var screen = Screen(), roster = Roster.untrained()
-  coats = screen.day().team.pairs.map(pair => figures.coat(pair))
+  coats = screen.day().team.pairs.map(pair => styles.coat(pair))
   roster.swap_with_lead(3)
   screen.game = :free_play(:plowing(7, Plowing { day: Day.new(7, roster) }))
   screen.press(each("", "u"))
