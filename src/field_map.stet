@@ -1,6 +1,6 @@
 // The map at either end of the day: the furrows, the unplowed ground and the team's habits.
 import extra/term_ui as ui
-import extra/tui { Frame, Style }
+import extra/tui { Frame, Run, Style }
 import ./day { Day }
 import ./field { Field, Ground }
 import ./geometry { Cell, Compass, Side }
@@ -15,52 +15,56 @@ const map_rows = field.rows / 2
 
 const missed_style = styles.on_black(:numbered(112))
 
-const habit_legend = " habit: facing, turn, × times remembered"
-
 // Habits' lines run over the sod in the morning, and over the furrows at sunset.
 type Hour = morning | sunset
 
 pub fn show_morning(today: Day) {
   show_map(today, :morning)
-  ui.styled_text(
-    runs: [
-      tui.Run { text: "██", style: missed_style },
-      tui.Run { text: " {today.field.missed()} to plow   " },
-      tui.Run { text: "A", style: styles.alert },
-      tui.Run { text: habit_legend },
-    ],
-    wraps: false,
-  )
-
+  show_legend([
+    Symbol { mark: "██", style: missed_style, meaning: "{today.field.missed()} to plow" },
+  ])
   ui.label("Morning. The pair in front will turn the team, and the others can only tug.")
 }
 
 pub fn show_sunset(today: Day) {
   show_map(today, :sunset)
-  ui.styled_text(
-    runs: [
-      tui.Run { text: "══", style: scenery.style(:furrow(:level)) },
-      tui.Run { text: " {today.field.score} plowed   " },
-      tui.Run { text: "██", style: missed_style },
-      tui.Run { text: " {today.field.missed()} missed   " },
-      tui.Run { text: "A", style: styles.alert },
-      tui.Run { text: habit_legend },
-    ],
-    wraps: false,
-  )
+  show_legend([
+    Symbol {
+      mark: "══",
+      style: scenery.style(:furrow(:level)),
+      meaning: "{today.field.score} plowed",
+    },
+    Symbol { mark: "██", style: missed_style, meaning: "{today.field.missed()} missed" },
+  ])
 
   turns = today.team.unasked_turns.with_noun("turn", "turns")
   ui.label("{verdict(today.field.percent_plowed())} The oxen made {turns} unasked.")
 }
 
+// One kind of ground in a legend.
+data Symbol { mark: Text, style: Style, meaning: Text }
+
+// Explains the ground, and then the habits.
+fn show_legend(ground: [Symbol]) {
+  var runs = List<Run>()
+  for symbol in ground {
+    runs.push(Run { text: symbol.mark, style: symbol.style })
+    runs.push(Run { text: " {symbol.meaning}   " })
+  }
+
+  runs.push(Run { text: "A", style: styles.alert })
+  runs.push(Run { text: " habit: facing, turn, × times remembered" })
+  ui.styled_text(runs, wraps: false)
+}
+
 fn show_map(today: Day, hour: Hour) {
-  places = habit_places(today.team.pairs)
+  lettered = lettered_habits(today.team.pairs)
   ui.row(height: :fixed(map_rows), () => {
     ui.canvas(
       width: :fixed(field.columns),
-      (edit frame) => draw_map(edit frame, today.field, places, hour),
+      (edit frame) => draw_map(edit frame, today.field, lettered, hour),
     )
-    list_pairs(today.team.pairs, places)
+    list_pairs(today.team.pairs, lettered)
   })
 }
 
@@ -73,23 +77,23 @@ table verdict(percent: Int) -> Str {
 }
 
 // Whether two habits face the same way and turn to the same side, on the same column or row.
-fn is_same_place(a: Turn, b: Turn) -> Bool {
+fn shares_line(a: Turn, b: Turn) -> Bool {
   (here, there) = (a.place.cell(), b.place.cell())
   a.facing == b.facing
     and a.side == b.side
     and if a.facing is :east | :west { here.column == there.column } else { here.row == there.row }
 }
 
-// Each place has one line and one letter, however many pairs have a habit there.
-fn habit_places(pairs: [Pair]) -> List<Turn> {
-  var places = List<Turn>()
+// The first habit on each line. Its letter stands for all the habits that share that line.
+fn lettered_habits(pairs: [Pair]) -> List<Turn> {
+  var lettered = List<Turn>()
   for pair in pairs {
     for habit in pair.mind.memory.habits() {
-      if not places.any(place => is_same_place(place, habit)) { places.push(habit) }
+      if not lettered.any(other => shares_line(other, habit)) { lettered.push(habit) }
     }
   }
 
-  places
+  lettered
 }
 
 fn letter(index: Int) -> Text { "{Char(u8(Int('A') + index))}" }
@@ -103,24 +107,24 @@ table pointer(facing: Compass) -> Str {
 
 // Each habit has a row if there's room. Otherwise they go two to a row, which always fits, since no
 // pair's memory holds enough turns for more than six.
-fn list_pairs(pairs: [Pair], places: [Turn]) {
+fn list_pairs(pairs: [Pair], lettered: [Turn]) {
   rows_needed = pairs.sum(pair => 1 + max(1, pair.mind.memory.habits().size)) + pairs.size - 1
   ui.column(width: :fill, gap: 1, () => {
     for index, pair in pairs {
       ui.column(() => {
         pair_cards.title(index, pair)
-        list_habits(pair, places, rows_needed > map_rows)
+        list_habits(pair, lettered, rows_needed > map_rows)
       })
     }
   })
 }
 
-fn list_habits(pair: Pair, places: [Turn], is_crowded: Bool) {
+fn list_habits(pair: Pair, lettered: [Turn], is_crowded: Bool) {
   entries = pair.mind.memory.habits().map(habit => {
-    place =
-      places.find_where(place => is_same_place(place, habit)) else panic("every habit has a place")
+    index =
+      lettered.find_where(other => shares_line(other, habit)) else panic("every habit has a line")
     turn = turn_name(habit.side, habit.is_about(), is_crowded)
-    " {letter(place)} {pointer(habit.facing)} {turn}×{pair.mind.memory.evidence(habit)}"
+    " {letter(index)} {pointer(habit.facing)} {turn}×{pair.mind.memory.evidence(habit)}"
   })
 
   if entries.is_empty() { ui.label("   no habits", style: Style { dim: true }) }
@@ -147,15 +151,15 @@ fn halves(land: Field, column: Int, map_row: Int) -> (Ground, Ground) {
   (land.at(Cell { column, row: 2 * map_row }), land.at(Cell { column, row: 2 * map_row + 1 }))
 }
 
-fn draw_map(edit frame: Frame, land: Field, places: [Turn], hour: Hour) {
+fn draw_map(edit frame: Frame, land: Field, lettered: [Turn], hour: Hour) {
   for row in 0..map_rows {
     for column in 0..field.columns {
       put_halves(edit frame, Cell { column, row }, halves(land, column, row))
     }
   }
 
-  for place in places { put_line(edit frame, land, place, hour) }
-  put_letters(edit frame, places)
+  for habit in lettered { put_line(edit frame, land, habit, hour) }
+  put_letters(edit frame, lettered)
 }
 
 // Every missed cell is shown, as a half block. Otherwise a tree or a hedge wins over a furrow.
@@ -215,10 +219,10 @@ fn ground_behind_line(land: Field, habit: Turn, at: Cell, hour: Hour) -> Ground?
 
 // Each letter goes on its habit's line, as near the start of the turn as the other letters allow.
 // Those on columns go first, since the letters of many rows could fill a column.
-fn put_letters(edit frame: Frame, places: [Turn]) {
+fn put_letters(edit frame: Frame, lettered: [Turn]) {
   var taken = List<Cell>()
-  lettered = List.filled_by(places.size, index => (letter(index), places[index]))
-  for (name, habit) in lettered.sorted_by(((_, place)) => place.facing is :north | :south) {
+  named = List.filled_by(lettered.size, index => (letter(index), lettered[index]))
+  for (name, habit) in named.sorted_by(((_, turn)) => turn.facing is :north | :south) {
     start = start_of(habit)
     at = line_of(habit).min_by(cell => {
       (taken.has(cell), (cell.column - start.column).abs() + (cell.row - start.row).abs())

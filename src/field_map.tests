@@ -2,9 +2,9 @@ import ./geometry { Point, Pose, pace }
 import ./memory { Memory, Temper }
 import ./mind { Mind }
 
-fn map_of(land: Field, places: [Turn], hour: Hour = :sunset) -> List<Text> {
+fn map_of(land: Field, habits: [Turn], hour: Hour = :sunset) -> List<Text> {
   var frame = Frame.new((field.columns, map_rows))
-  draw_map(edit frame, land, places, hour)
+  draw_map(edit frame, land, habits, hour)
   frame.text().lines().map(line => Text(line))
 }
 
@@ -62,7 +62,7 @@ type Near = Int where 0 <= it <= 3
 
 test "wherever the habits are, each has its letter once, on its own line" (spots: List<Spot>) {
   // A line has twenty cells at least, so there's room on it for twenty letters.
-  places = spots.first_items(20).map(spot => Turn {
+  habits = spots.first_items(20).map(spot => Turn {
     place: Point { x: 16 * spot.column, y: 32 * spot.row },
     facing: spot.facing,
     side: :left,
@@ -70,8 +70,8 @@ test "wherever the habits are, each has its letter once, on its own line" (spots
   })
 
   ground = each(Ground.sod, Ground.furrow(:level))
-  map = map_of(Field(_ => ground), places)
-  for index, habit in places {
+  map = map_of(Field(_ => ground), habits)
+  for index, habit in habits {
     name = letter(index)
     expect map.sum(line => line.count(name)) == 1
     if habit.facing is :east | :west {
@@ -115,7 +115,7 @@ fn pair_with(temper: Temper, habits: Int, bend: Int) -> Pair {
 fn listed(pairs: [Pair]) -> List<Text> {
   var session = ui.Session.new((20, map_rows))
   frame = session.render((edit provider) => with ui.View = edit provider {
-    ui.row(height: :fixed(map_rows), () => list_pairs(pairs, habit_places(pairs)))
+    ui.row(height: :fixed(map_rows), () => list_pairs(pairs, lettered_habits(pairs)))
   })
 
   frame.text().split_text("\n\n").map(part => Text(part)).filter(part => not part.is_blank())
@@ -189,7 +189,7 @@ test "each listed habit has its letter and its line on its own column or row" (
 ) {
   pairs = Temper.all.map(temper => taught(temper, lessons[Int(temper)]))
   land = Field(_ => if hour is :morning { :sod } else { :furrow(:level) })
-  map = map_of(land, habit_places(pairs), hour).map(line => line.char_list())
+  map = map_of(land, lettered_habits(pairs), hour).map(line => line.char_list())
   var meanings = Map<Char, (Compass, Side, Int)>()
   for i, part in listed(pairs) {
     (habits, names) = (pairs[i].mind.memory.habits(), letters_in(part))
