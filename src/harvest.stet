@@ -6,14 +6,14 @@ import ./season { Season }
 
 const headings = ["Day", "Field", "Score", "Plowed", "Unasked turns"]
 
-pub fn show(year: Season) {
+pub fn show(season: Season) {
   ui.label("Harvest", style: Style { bold: true })
   ui.label("")
   ui.label(row(headings.map(heading => Text(heading)), "Lead pair"), style: Style { bold: true })
-  for index, outcome in year.days {
+  for index, outcome in season.days {
     numbers: List<Text> = [
       "{index + 1}",
-      "{year.field_on(index)}",
+      "{season.field_on(index)}",
       "{outcome.score}",
       "{outcome.percent_plowed}%",
       "{outcome.unasked_turns}",
@@ -23,7 +23,7 @@ pub fn show(year: Season) {
   }
 
   ui.label("")
-  ui.label(row(["Total", "", "{year.total()}"], ""), style: Style { bold: true })
+  ui.label(row(["Total", "", "{season.total()}"], ""), style: Style { bold: true })
 }
 
 // Each number lines up with the end of its heading.

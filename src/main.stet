@@ -59,9 +59,9 @@ fn run_on_screen(edit game: Game, edit has_begun: Bool) -> ui.Ending {
 }
 
 // The screen has no room to say why a save failed. What's logged shows once it has been put back.
-fn try_save(edit file: SeasonFile, year: Season) -> Bool {
-  as_cleanup(() => file.save(year)) catch e {
-    unsaved: LogLine = "oxen: day {year.days.size} wasn't saved at sunset"
+fn try_save(edit file: SeasonFile, season: Season) -> Bool {
+  as_cleanup(() => file.save(season)) catch e {
+    unsaved: LogLine = "oxen: day {season.days.size} wasn't saved at sunset"
     match e {
       season_file.Changed(_) => Log.line("{unsaved}: {file.path.display()} has changed")
       io.Error(reason) => Log.line("{unsaved}: {reason}")
@@ -91,13 +91,13 @@ fn first_field(options: Options) -> Seed {
 }
 
 fn start_season(path: Path, first: Seed) -> u8 {
-  year = Season.new(first)
-  file = season_file.create(path, year) catch e {
+  season = Season.new(first)
+  file = season_file.create(path, season) catch e {
     return io.report(1, "oxen: can't start a season: {e}")
   }
 
   // Without a terminal, take the file back, so that the same command can be tried again.
-  (code, has_begun) = play(:season(SeasonPlay.open(year), file))
+  (code, has_begun) = play(:season(SeasonPlay.open(season), file))
   if not has_begun {
     file.remove() catch e { Log.line("oxen: {e}") }
   }
@@ -106,7 +106,7 @@ fn start_season(path: Path, first: Seed) -> u8 {
 }
 
 fn resume_season(path: Path) -> u8 {
-  (file, year) = season_file.open(path) catch e {
+  (file, season) = season_file.open(path) catch e {
     return match e {
       season_file.NotASeason(_) =>
         io.report(1, "oxen: {path.display()} isn't a whole, valid season")
@@ -114,7 +114,7 @@ fn resume_season(path: Path) -> u8 {
     }
   }
 
-  play(:season(SeasonPlay.open(year), file)).0
+  play(:season(SeasonPlay.open(season), file)).0
 }
 
 fn main() -> u8 {

@@ -7,7 +7,7 @@ import ./memory { Temper }
 import ./roster { Roster }
 import ./team { PairIndex }
 
-pub const length = 5
+pub const days_in_season = 5
 
 // How one day went.
 pub data Outcome { score: Score, percent_plowed: Percent, unasked_turns: Size, lead: Temper }
@@ -23,7 +23,7 @@ pub type Season {
   pub readonly days: List<Outcome>,
   pub readonly roster: Roster,
 }
-  claim @days.size <= length
+  claim @days.size <= days_in_season
   // A team brings nothing to its first day.
   claim @days.size > 0 or every memory in @roster.memories { memory.turns.is_empty() }
 
@@ -35,7 +35,7 @@ pub fn Season.new(first_field: Seed) -> Season {
   Season { first_field, days: [], roster: Roster.untrained() }
 }
 
-pub fn Season.is_finished(self) -> Bool { @days.size == length }
+pub fn Season.is_finished(self) -> Bool { @days.size == days_in_season }
 
 // The field for a day, counting from 0.
 pub fn Season.field_on(self, index: Size) -> Seed {

@@ -20,28 +20,30 @@ pub type SeasonFile {
 }
 
 // **A season reads back as it was saved.**
-pub proof fn reads_back(year: Season) { claim json.decode_saved<Season>(json.encode(year)) == year }
+pub proof fn reads_back(season: Season) {
+  claim json.decode_saved<Season>(json.encode(season)) == season
+}
 
 // Reading tests the claims of Season, Roster and Memory, so it refuses what breaks one.
 pub fn open(path: Path) -> (SeasonFile, Season) {
   if is_special(path) { fail NotASeason {} }
   contents = io.read(path, max_bytes)
-  year = json.decode_saved<Season>(contents) catch json.Error(_) { fail NotASeason {} }
-  (SeasonFile { path, own: [contents] }, year)
+  season = json.decode_saved<Season>(contents) catch json.Error(_) { fail NotASeason {} }
+  (SeasonFile { path, own: [contents] }, season)
 }
 
 // A pipe or a device could keep a read waiting, and couldn't be saved to.
 fn is_special(path: Path) -> Bool { io.stat(path) is some(stat) and stat.kind is not :file }
 
 // Fails if there's a file already.
-pub fn create(path: Path, year: Season) -> SeasonFile {
-  contents = json.encode(year).into_bytes()
+pub fn create(path: Path, season: Season) -> SeasonFile {
+  contents = json.encode(season).into_bytes()
   io.save_new(path, contents)
   SeasonFile { path, own: [contents] }
 }
 
 // A file that's gone is written afresh.
-pub fn SeasonFile.save(edit self, year: Season) {
+pub fn SeasonFile.save(edit self, season: Season) {
   // **A save replaces only this game's own.**
   claim before Snapshot.replace_if_unchanged(found, _, _, _) {
     if found.bytes is some(replaced) { (old @own).has(replaced) }
@@ -50,7 +52,7 @@ pub fn SeasonFile.save(edit self, year: Season) {
   found = look_at(@path)
   if found.bytes is some(there) and not @own.has(there) { fail Changed {} }
 
-  contents = json.encode(year).into_bytes()
+  contents = json.encode(season).into_bytes()
   found.replace_if_unchanged(@path, contents) catch e {
     if e.reason is :changed { fail Changed {} }
     @recover(contents)

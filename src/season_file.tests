@@ -21,10 +21,10 @@ fn read_text(text: Str) -> Season {
 }
 
 test "a saved season opens with its scores, its turns and the gaps between them" {
-  year = read_text(saved)
-  expect year.total() == 148 and year.field_on(year.days.size) == 8
-  expect year.roster.memories[0].turns.map(turn => turn?.place.x) == [none, some(648)]
-  expect json.encode(year) == saved
+  season = read_text(saved)
+  expect season.total() == 148 and season.field_on(season.days.size) == 8
+  expect season.roster.memories[0].turns.map(turn => turn?.place.x) == [none, some(648)]
+  expect json.encode(season) == saved
 }
 
 test "no part of a season is a season" {
@@ -72,45 +72,45 @@ test "whatever is played, each sunset's season is read back as it was" (
   seed: layout.Seed,
   plans: [Plan; 5],
 ) {
-  var year = Season.new(seed)
-  var file = create("season", year)
-  expect open("season").1 == year
+  var season = Season.new(seed)
+  var file = create("season", season)
+  expect open("season").1 == season
   for plan in plans {
-    year.swap_with_lead(plan.lead)
-    var today = year.dawn()
+    season.swap_with_lead(plan.lead)
+    var today = season.dawn()
     for (call, beats) in plan.calls {
       today.call(call)
       for _ in 0..beats { today.tick() }
     }
 
     today.unyoke()
-    year = year.after(today)
-    file.save(year)
-    expect open("season").1 == year
+    season = season.after(today)
+    file.save(season)
+    expect open("season").1 == season
   }
 }
 
 test "a file that was edited by hand before it was opened can be saved" {
   Fs.files["season"] = concat([saved, "\r\n"])
-  (opened, year) = open("season")
+  (opened, season) = open("season")
   var file = opened
-  file.save(after_walk(year, 0))
-  expect open("season").1 == after_walk(year, 0)
+  file.save(after_walk(season, 0))
+  expect open("season").1 == after_walk(season, 0)
 }
 
 test "whatever fails during some saves, the next one works" {
-  var year = Season.new(7)
-  var file = create("season", year)
+  var season = Season.new(7)
+  var file = create("season", season)
   simulate(() => {
     for _ in 0..2 {
-      year = after_walk(year, 0)
-      file.save(year) catch io.Error(_) {}
+      season = after_walk(season, 0)
+      file.save(season) catch io.Error(_) {}
     }
   })
 
-  year = after_walk(year, 0)
-  file.save(year)
-  expect open("season").1 == year
+  season = after_walk(season, 0)
+  file.save(season)
+  expect open("season").1 == season
 }
 
 test "a new season is taken back only if nothing has replaced it" {

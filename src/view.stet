@@ -12,7 +12,7 @@ import ./layout { Seed }
 import ./news
 import ./pair_cards
 import ./scenery
-import ./season { Season, length }
+import ./season { Season, days_in_season }
 import ./styles
 
 const width = 80
@@ -121,7 +121,7 @@ fn free_play_top_line(seed: Seed, today: Day) { top_line(["Field {seed}"], today
 
 fn season_top_line(season: Season, today: Day) {
   index = season.days.size
-  top_line(["Field {season.field_on(index)}", "Day {index + 1} of {length}"], today)
+  top_line(["Field {season.field_on(index)}", "Day {index + 1} of {days_in_season}"], today)
 }
 
 // The sky takes whatever room the headings leave above the field.

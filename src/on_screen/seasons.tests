@@ -129,7 +129,7 @@ test "a day that wasn't saved says so, and is saved with the next" {
   screen.can_save = true
   screen.press("n")
   screen.expect_second_day()
-  expect not screen.text().contains("saved") and screen.saves.map(year => year.total()) == [224]
+  expect not screen.text().contains("saved") and screen.saves.map(season => season.total()) == [224]
 }
 
 test "without a season nothing is saved, and a season's keys do nothing" {
