@@ -81,7 +81,8 @@ it writes `L` and `R` for left and right, and `LL` and `RR` for about-turns.
 
 ## A season
 A season is five days on five fields in a row, and the oxen keep what they learn. It's kept in a file
-that you name, which is the only thing that the game ever writes.
+that you name, which is the only thing that the game ever writes. If that file doesn't exist, a new
+season starts, on a random field unless you choose one.
 
     tmp/main --season oxen.json --field 7
 
